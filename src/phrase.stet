@@ -1,0 +1,35 @@
+// What a drummer can play, and how much it weighs.
+
+pub const max_strokes = 4
+
+pub table Stroke | weight: Int {
+  ka             | 1
+  doko           | 2
+  don            | 3
+}
+
+// A phrase keeps none of the text that it was typed as, so spacing and spelling can't carry chat.
+pub data Phrase { strokes: List<Stroke> } where 1 <= strokes.size <= max_strokes
+
+pub type BadPhrase = no_strokes | too_many_strokes | unknown_syllable
+
+// Reads syllables in either case, with spaces between them.
+pub fn parse(line: Str) -> Phrase fails BadPhrase {
+  var strokes = List<Stroke>()
+  for word in line.lower_ascii().words() {
+    strokes.push(Stroke.from_name(word) else fail BadPhrase.unknown_syllable)
+  }
+
+  if strokes.is_empty() { fail BadPhrase.no_strokes }
+  if strokes.size > max_strokes { fail BadPhrase.too_many_strokes }
+  Phrase { strokes }
+}
+
+pub fn Phrase.weight(self) -> Int {
+  // No phrase is free: every warning rocks the float.
+  claim 1 <= result <= 12
+
+  @strokes.sum(stroke => stroke.weight)
+}
+
+pub fn Phrase.spoken(self) -> Text { @strokes.map(stroke => Text(stroke.name)).join(" ") }
