@@ -1,0 +1,140 @@
+// One stretch of the route: who is told what, whose turn it is, and the lean at the corner.
+//
+// The street is private to this module. It only gets out as one drummer's View, or as the Outcome
+// once everyone has played.
+import random { Rng }
+import ./phrase { Phrase }
+import ./place { CrewSize, Place, Side }
+import ./street { Clue, Street, Topic }
+
+// The tower stays upright if it leans no further than this at the corner.
+pub const safe_lean = 1
+
+// Everyone knows which topic each drummer is told about, or they couldn't make sense of a phrase.
+pub data Part { place: Place, topic: Topic }
+pub data Play { place: Place, phrase: Phrase }
+
+// `parts` is in the order of play.
+pub type Stretch { street: Street, pub readonly parts: List<Part>, pub readonly plays: List<Play> }
+  // Each drummer plays once, in turn.
+  claim @plays.size <= @parts.size
+  claim every at, play in @plays { play.place == @parts[at].place }
+
+pub fn Stretch.new(street: Street, take parts: List<Part>) -> Stretch {
+  Stretch { street, parts, plays: [] }
+}
+
+// The order of play moves on by one place at each corner, so everyone gets to be last.
+pub fn order_of_play(size: CrewSize, corner: Size) -> List<Place> {
+  List.filled_by(size, at => Place.all[(corner + at) % size])
+}
+
+pub fn deal(size: CrewSize, corner: Size, edit rng: Rng) -> Stretch {
+  var topics = street.topics(size)
+  rng.shuffle(edit topics)
+  order = order_of_play(size, corner)
+  parts = List.filled_by(size, at => Part { place: order[at], topic: topics[at] })
+  Stretch.new(street.deal(size, edit rng), parts)
+}
+
+// All that one drummer knows before the corner.
+pub data View { place: Place, clue: Clue, parts: List<Part>, plays: List<Play> }
+
+// Returns none for a place that has no part in this stretch.
+pub fn Stretch.view(self, place: Place) -> View? {
+  part = try @parts.first_where(part => part.place == place)
+  View { place, clue: @street.clue(part.topic), parts: @parts, plays: @plays }
+}
+
+// Two streets look the same to a drummer whose own clue is the same.
+pub proof fn a_view_hides_the_other_clues(a: Stretch, b: Stretch, place: Place) {
+  require a.parts == b.parts, a.plays == b.plays
+  require every part in a.parts {
+    if part.place == place { agree_on(part.topic, a.street, b.street) }
+  }
+
+  claim a.view(place) == b.view(place)
+}
+
+pub spec fn agree_on(topic: Topic, a: Street, b: Street) -> Bool {
+  match topic {
+    :slope => a.slope == b.slope
+    :turn => a.turn == b.turn
+    :tilt => a.tilt == b.tilt
+    :wind => a.wind == b.wind
+    :crowd => a.crowd == b.crowd
+  }
+}
+
+// Returns none once everyone has played.
+pub fn Stretch.next_to_play(self) -> Place? { @parts.get(@plays.size)?.place }
+
+pub data OutOfTurn {}
+
+pub fn Stretch.play(edit self, place: Place, take phrase: Phrase) fails OutOfTurn {
+  claim succeeds == ((old self).next_to_play() == place)
+  claim @plays
+    == if succeeds { old @plays + [Play { place, phrase: old phrase }] } else { old @plays }
+  claim @street == old @street and @parts == old @parts
+
+  if @next_to_play() != place { fail OutOfTurn {} }
+  @plays.push(Play { place, phrase })
+}
+
+pub fn Play.push(self) -> Int { @place.side.sign * @phrase.weight() }
+
+pub fn drum_push(plays: [Play]) -> Int { plays.sum(play => play.push()) }
+
+pub fn is_upright(lean: Int) -> Bool { -safe_lean <= lean <= safe_lean }
+
+// What everyone is shown after the corner.
+pub data Outcome { street: Street, parts: List<Part>, plays: List<Play>, lean: Int }
+
+pub fn Stretch.outcome(self) -> Outcome? {
+  claim (result is not none) == (@plays.size == @parts.size)
+  claim if result is some(outcome) {
+    outcome.street == @street and outcome.parts == @parts and outcome.plays == @plays
+  }
+
+  claim if result is some(outcome) { outcome.lean == lean_by_the_rules(@street, @plays) }
+
+  if @next_to_play() is not none { return none }
+  Outcome {
+    street: @street,
+    parts: @parts,
+    plays: @plays,
+    lean: @street.push() + drum_push(@plays),
+  }
+}
+
+// The lean as the players' rules give it. This repeats their numbers on purpose, and calls none of
+// the code that it checks.
+pub spec fn lean_by_the_rules(street: Street, plays: [Play]) -> Int {
+  swing = match street.slope {
+    :uphill => 1
+    :level => 3
+    :downhill => 5
+  }
+
+  turn = if street.turn is :left { swing } else { -swing }
+  shoves = shove_by_the_rules(street.wind) + shove_by_the_rules(street.crowd)
+  turn + street.tilt + shoves + plays.sum(play => push_by_the_rules(play))
+}
+
+spec fn shove_by_the_rules(toward: Side?) -> Int {
+  match toward {
+    some(:left) => -2
+    some(:right) => 2
+    none => 0
+  }
+}
+
+spec fn push_by_the_rules(play: Play) -> Int {
+  weight = play.phrase.strokes.sum(stroke => match stroke {
+    :ka => 1
+    :doko => 2
+    :don => 3
+  })
+
+  if play.place is :carp | :hare { weight } else { -weight }
+}
