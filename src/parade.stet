@@ -1,0 +1,126 @@
+// One float and its crew, from the first corner to the shrine.
+//
+// The float rests before each stretch, until a drummer says go. Each change returns the letters
+// that tell the crew about it. A Notice holds no text, so nothing that's typed can reach the
+// others.
+import random { Rng }
+import ./phrase { Phrase }
+import ./place { Place, max_crew, min_crew }
+import ./route { Progress }
+import ./stretch { Outcome, Part, Play, Stretch, View }
+
+pub type DrummerId = distinct Int
+
+pub type Notice =
+  | seated(Place)
+  | joined(Place)
+  | resting(crew_size: Int, progress: Progress)
+  | set_off(progress: Progress, parts: List<Part>)
+  | told(View)
+  | watching
+  | played(List<Play>)  // The last of these is the new one.
+  | your_turn(View)
+  | waiting_for(Place)
+  | turned(outcome: Outcome, before: Progress, after: Progress)
+
+pub data Letter { to: DrummerId, notice: Notice }
+
+pub type Refusal = float_is_full | too_few | already_moving | not_moving | out_of_turn
+
+// A drummer's position in `crew` is their Place. `stretch` is none while the float rests.
+pub type Parade {
+  pub readonly crew: List<DrummerId> = [],
+  pub readonly progress: Progress = Progress {},
+  stretch: Stretch? = none,
+  rng: Rng,
+}
+  claim @crew.size <= max_crew
+
+pub fn Parade.new(seed: i128) -> Parade { Parade { rng: random.new(seed) } }
+
+fn Parade.place_of(self, drummer: DrummerId) -> Place {
+  Place.all[@crew.find(drummer) else panic("only the crew can act on a float")]
+}
+
+// Someone who joins a moving float watches until the corner.
+pub fn Parade.join(edit self, drummer: DrummerId) -> List<Letter> fails Refusal {
+  claim succeeds == ((old @crew).size < 5)
+
+  if @crew.size >= max_crew { fail Refusal.float_is_full }
+  place = Place.all[@crew.size]
+  var letters = @tell_all(:joined(place))
+  if @stretch is none { letters += @tell_all(:resting(@crew.size + 1, @progress)) }
+  @crew.push(drummer)
+  letters + @look(drummer)
+}
+
+// Tells a drummer how things stand, as far as they may know.
+pub fn Parade.look(self, drummer: DrummerId) -> List<Letter> {
+  place = @place_of(drummer)
+  var notices: List<Notice> = [:seated(place)]
+  if @stretch is some(stretch) {
+    notices += [:set_off(@progress, stretch.parts), briefing(stretch, place)]
+    for count in 1..=stretch.plays.size { notices.push(:played(copy stretch.plays[..count])) }
+    notices.push(prompt(stretch, place))
+  } else {
+    notices.push(:resting(@crew.size, @progress))
+  }
+
+  notices.map(notice => Letter { to: drummer, notice })
+}
+
+pub fn Parade.go(edit self) -> List<Letter> fails Refusal {
+  // Three drummers can always go on, however many lanterns they've lost.
+  claim succeeds == (old @stretch is none and @crew.size >= 3)
+
+  if @stretch is not none { fail Refusal.already_moving }
+  if @crew.size < min_crew { fail Refusal.too_few }
+  if @progress.is_finished() { @progress = Progress {} }
+
+  dealt = stretch.deal(@crew.size, @progress.corner, edit @rng)
+  @stretch = dealt
+  @tell_all(:set_off(@progress, dealt.parts))
+    + @tell_each(place => briefing(dealt, place))
+    + @tell_each(place => prompt(dealt, place))
+}
+
+pub fn Parade.play(edit self, drummer: DrummerId, take phrase: Phrase) -> List<Letter>
+    fails Refusal {
+  // No spill throws anyone off, and a phrase that's refused changes nothing.
+  claim @crew == old @crew
+  claim if fails { @stretch == old @stretch and @progress == old @progress }
+
+  var stretch = @stretch else fail Refusal.not_moving
+  stretch.play(@place_of(drummer), phrase) catch _ { fail Refusal.out_of_turn }
+  heard = @tell_all(:played(stretch.plays))
+  outcome = stretch.outcome() else {
+    @stretch = stretch
+    return heard + @tell_each(place => prompt(stretch, place))
+  }
+
+  before = @progress
+  @progress = before.after_corner(outcome.lean)
+  @stretch = none
+  heard
+    + @tell_all(:turned(outcome, before, @progress))
+    + @tell_all(:resting(@crew.size, @progress))
+}
+
+fn briefing(stretch: Stretch, place: Place) -> Notice {
+  if stretch.view(place) is some(view) { :told(view) } else { :watching }
+}
+
+fn prompt(stretch: Stretch, place: Place) -> Notice {
+  next = stretch.next_to_play() else panic("a float rests once everyone has played")
+  if next == place and stretch.view(place) is some(view) {
+    :your_turn(view)
+  } else {
+    :waiting_for(next)
+  }
+}
+
+fn Parade.tell_all(self, notice: Notice) -> List<Letter> { @tell_each(_ => notice) }
+
+fn Parade.tell_each(self, notice_for: fn(Place) -> Notice) -> List<Letter> {
+  List.filled_by(@crew.size, at => Letter { to: @crew[at], notice: notice_for(Place.all[at]) })
+}
