@@ -14,6 +14,9 @@ pub type DrummerId = distinct Int
 pub type Notice =
   | seated(Place)
   | joined(Place)
+  | left(Place)
+  | moved(from: Place, to: Place)
+  | halted
   | resting(crew_size: Int, progress: Progress)
   | set_off(progress: Progress, parts: List<Part>)
   | told(View)
@@ -52,6 +55,28 @@ pub fn Parade.join(edit self, drummer: DrummerId) -> List<Letter> fails Refusal 
   if @stretch is none { letters += @tell_all(:resting(@crew.size + 1, @progress)) }
   @crew.push(drummer)
   letters + @look(drummer)
+}
+
+// The newest drummer fills the gap, so that both sides stay manned. A stretch that loses a drummer
+// is dropped, and a new street is dealt for it, so nobody learns two clues by changing places.
+pub fn Parade.leave(edit self, drummer: DrummerId) -> List<Letter> {
+  claim @progress == old @progress
+
+  place = @place_of(drummer)
+  _ = @crew.swap_remove(Int(place))
+  var letters = @tell_all(:left(place))
+  if Int(place) < @crew.size {
+    letters += @tell_all(:moved(Place.all[@crew.size], place))
+    letters.push(Letter { to: @crew[Int(place)], notice: :seated(place) })
+  }
+
+  if @stretch is some(stretch) and stretch.view(place) is not none {
+    @stretch = none
+    letters += @tell_all(:halted)
+  }
+
+  if @stretch is none { letters += @tell_all(:resting(@crew.size, @progress)) }
+  letters
 }
 
 // Tells a drummer how things stand, as far as they may know.

@@ -1,6 +1,7 @@
 import ./language
 import ./phrase { parse }
 import ./place { CrewSize }
+import ./street { Clue }
 
 // Drummer 0 is the Crane, drummer 1 is the Carp, and so on.
 fn crew_of(size: Int, seed: Int = 1) -> Parade {
@@ -56,4 +57,75 @@ test "a latecomer watches until the corner, and is then dealt in" {
   expect parade.play(late, parse("ka")) fails :out_of_turn
   for id in 0..3 { _ = parade.play(DrummerId(id), parse("ka")) }
   expect parade.go().any(letter => letter.to == late and letter.notice is :told(_))
+}
+
+test "a drummer who leaves halts the float, at no cost, and the newest takes their place" {
+  var parade = crew_of(4)
+  _ = parade.go()
+  letters = parade.leave(DrummerId(1))
+  expect letters.filter(letter => letter.to == DrummerId(3)).map(letter => letter.notice)
+    == [:left(:carp), :moved(:hare, :carp), :seated(:carp), :halted, :resting(3, Progress {})]
+  parade.ride(language.choose_phrase)
+  expect parade.progress == Progress { corner: 1, lanterns: 40 }
+}
+
+test "a watcher who leaves doesn't halt the float" {
+  var parade = crew_of(3)
+  _ = parade.go()
+  _ = parade.join(DrummerId(3))
+  expect parade.leave(DrummerId(3)).all(letter => letter.notice == :left(:hare))
+  _ = parade.play(DrummerId(0), parse("ka"))
+}
+
+type Drummer = Int where 0 <= it < 6
+type Step = come_or_leave(Drummer) | go | look(Drummer) | play(Drummer, Phrase) | all_play(Phrase)
+
+fn Parade.take_step(edit self, step: Step) -> List<Letter> {
+  match step {
+    :come_or_leave(id) if @crew.has(DrummerId(id)) => @leave(DrummerId(id))
+    :come_or_leave(id) => @join(DrummerId(id)) catch _ { [] }
+    :go => @go() catch _ { [] }
+    :look(id) if @crew.has(DrummerId(id)) => @look(DrummerId(id))
+    :play(id, phrase) if @crew.has(DrummerId(id)) => @play(DrummerId(id), phrase) catch _ { [] }
+    :look(_) | :play(_, _) => []
+    :all_play(phrase) => {
+      var letters = List<Letter>()
+      for drummer in copy @crew {
+        letters += @play(drummer, phrase) catch _ { [] }
+      }
+
+      letters
+    }
+  }
+}
+
+test "whoever comes and goes, each clue reaches one drummer, and the whole crew sees it revealed" (
+  size: CrewSize,
+  seed: Int,
+  steps: List<Step>,
+) {
+  var parade = crew_of(size, seed), clues = Map<DrummerId, Clue>()
+  for step in [Step.go] + steps {
+    letters = parade.take_step(step)
+    for letter in letters {
+      expect parade.crew.has(letter.to)
+      match letter.notice {
+        :told(view) | :your_turn(view) => {
+          expect parade.crew[Int(view.place)] == letter.to
+          expect clues.get_or_insert(letter.to, view.clue) == view.clue
+        }
+        :turned(outcome, _, _) => {
+          expect outcome.plays.size == clues.size
+          for part in outcome.parts {
+            expect clues.get(parade.crew[Int(part.place)]) == outcome.street.clue(part.topic)
+          }
+
+          expect parade.crew.all(to => letters.has(Letter { to, notice: letter.notice }))
+        }
+        else => {}
+      }
+    }
+
+    if parade.stretch is none { clues.clear() }
+  }
 }
