@@ -1,6 +1,7 @@
 // What a drummer can play, and how much it weighs.
 
 pub const max_strokes = 4
+pub const max_weight = 12  // A phrase can have any weight from 1 to this.
 
 pub table Stroke | weight: Int {
   ka             | 1
