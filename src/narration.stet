@@ -1,0 +1,131 @@
+// Turns each notice into the lines that a drummer reads.
+import ./parade { Notice }
+import ./phrase { Stroke, max_strokes }
+import ./place { Place, max_crew, min_crew }
+import ./recap
+import ./route { Progress, all_lanterns, corners, legs }
+import ./stretch { Outcome, Part, Play, View, drum_push, is_upright }
+import ./words { lanterns, steps }
+
+pub fn text(notice: Notice) -> Text {
+  match notice {
+    :seated(place) => "You are {place.title}, at the {place.spot} of the float.\n"
+    :joined(place) => "{place.title} climbs up to the {place.spot}.\n"
+    :left(place) => "{place.title} has climbed down.\n"
+    :moved(from, to) => "{from.title} moves to the {to.spot}, and is {to.title} from now on.\n"
+    :halted => "The haulers stop. This stretch will start afresh, and no lanterns are lost.\n"
+    :resting(crew_size, progress) => resting(crew_size, progress)
+    :set_off(progress, parts) => set_off(progress, parts)
+    :told(view) => told(view)
+    :watching => "You're watching this stretch, and will drum in the next.\n\n"
+    :played(plays) => played(plays)
+    :your_turn(view) => your_turn(view)
+    :waiting_for(place) => "{place.title} lifts the sticks...\n"
+    :turned(outcome, before, after) => turned(outcome, before, after)
+  }
+}
+
+fn resting(crew_size: Int, progress: Progress) -> Text {
+  if crew_size < min_crew {
+    return "Waiting for {min_crew - crew_size} more to join this float.\n"
+  }
+
+  if progress.is_finished() { return "> Anyone can type go for another parade.\n" }
+  room = if crew_size < max_crew { " of {max_crew}" } else { "" }
+  "> {crew_size}{room} aboard. Anyone can type go to start down {legs[progress.corner].name}.\n"
+}
+
+fn set_off(progress: Progress, parts: [Part]) -> Text {
+  leg = legs[progress.corner]
+  var out = "\n=== {leg.name} ({progress.corner + 1} of {corners}), "
+  out.add("{lanterns(progress.lanterns)} lit ===\n{leg.sight}\n")
+  for at, part in parts {
+    side = "({part.place.side.name})".pad_end(7)
+    out.add("  {at + 1}. {part.place.title.pad_end(6)} {side} knows {words.topic(part.topic)}\n")
+  }
+
+  out
+}
+
+fn told(view: View) -> Text {
+  meaning = words.clue_meaning(view.clue).map(sentence => "{sentence}\n") else ""
+  "Only you know: {words.clue(view.clue)}.\n{meaning}\n"
+}
+
+fn played(plays: [Play]) -> Text {
+  play = plays.last() else panic("a notice is only sent for a phrase")
+  phrase = play.phrase.spoken().upper_ascii()
+  "{play.place.title}: {phrase}  ({steps(play.push())}; drums so far: {steps(drum_push(plays))})\n"
+    + crowd_hears(play.phrase.weight())
+}
+
+// The crowd only reacts to what everyone has heard, so it gives no clue away.
+table crowd_hears(weight: Int) -> Str {
+  1       => "  The crowd leans in to listen.\n"
+  7..=9   => "  \"Sore! Sore!\" The lanterns jump on their hooks.\n"
+  10..=12 => "  The deck groans, and the crowd roars: \"WASSHOI!\"\n"
+  else    => ""
+}
+
+fn your_turn(view: View) -> Text {
+  is_last = view.plays.size + 1 == view.parts.size
+  call = if is_last {
+    "You're last, {view.place.title}: balance it!"
+  } else {
+    "Your turn, {view.place.title}."
+  }
+
+  "> {call} Up to {max_strokes} of {stroke_weights()}, to the {view.place.side.name}.\n"
+}
+
+pub fn stroke_weights() -> Text {
+  Stroke.all.map(stroke => "{stroke.name}={stroke.weight}").join(" ")
+}
+
+const cheers: List<Text> = [
+  "\"Yoi-yasa!\" A grandmother nods, once.",
+  "\"Wasshoi! Wasshoi!\" The eel sellers bang their pans.",
+  "\"Appare!\" Towels whirl from every window.",
+  "\"Yoisho!\" Even the seven cats look up.",
+  "\"Sorya!\" Umbrellas pump up and down the alley.",
+  "\"Kanpai!\" Somebody opens another barrel.",
+  "\"Tamaya!\" Nobody is looking at the fireworks.",
+  "\"Banzai!\" The roar shakes needles from the cedars.",
+]
+
+const gasps: List<Text> = [
+  "\"Abunai!\" Children dive for the fallen candles.",
+  "\"Ara ara!\" An eel is grilled ahead of time.",
+  "\"Atsui!\" Something hisses in the men's bath.",
+  "\"Aaah!\" Lights bob away down the river.",
+  "\"Oi oi!\" Every umbrella in the alley snaps open.",
+  "\"Mottainai!\" The brewers throw themselves over the barrels.",
+  "\"Gooong!\" So much for the sleeping bell.",
+  "\"Ganbare!\" The priest pretends not to have seen.",
+]
+
+fn turned(outcome: Outcome, before: Progress, after: Progress) -> Text {
+  var out = "\n--- The corner! ---\n{recap.text(outcome)}"
+  if is_upright(outcome.lean) {
+    out.add("UPRIGHT! {cheers[before.corner]}\n")
+  } else {
+    lost = before.lanterns - after.lanterns
+    out.add("SPILL! {gasps[before.corner]}\n")
+    out.add("{lanterns(lost)} swung loose, which leaves {after.lanterns}.\n")
+  }
+
+  if after.is_finished() {
+    out.add("\n*** You reach the shrine with {after.lanterns} of {all_lanterns} lanterns. ***\n")
+    out.add("{verdict(after.lanterns)}\n")
+  }
+
+  out + "\n"
+}
+
+table verdict(lanterns_left: Int) -> Str {
+  40      => "Not one lost. Yuragi will teach your drum language to its children."
+  32..=39 => "The float blazes like a second moon. The other crews go very quiet."
+  20..=31 => "A fine glow, and a few gaps to tell stories about."
+  1..=19  => "A brave flicker. The lantern maker sends you his warmest thanks."
+  else    => "You arrive in the dark, still drumming. The cheer is the loudest of the night."
+}
