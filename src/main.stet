@@ -7,6 +7,7 @@ import net
 import tasks
 import server/listener
 import ./talk
+import ./town { Shared }
 
 data Options is cli.Cli {
   listen: net.Address,  // where players connect
@@ -15,13 +16,15 @@ data Options is cli.Cli {
 // The exit code is 2 for a bad option, and 1 for any other failure.
 fn main() {
   Options { listen: address } = cli.read<Options>("float")
-  has_listened = listener.serve(
-    address.host,
-    address.port,
-    talk.options,
-    port => Console.line("listening on {address.line_with_port(port)}"),
-    connection => talk.handle_connection(edit connection),
-    talk.send_goodbye,
-  )
-  if not has_listened { tasks.quit(1) }
+  with Shared = town.new() {
+    has_listened = listener.serve(
+      address.host,
+      address.port,
+      talk.options,
+      port => Console.line("listening on {address.line_with_port(port)}"),
+      connection => talk.handle_connection(edit connection),
+      talk.send_goodbye,
+    )
+    if not has_listened { tasks.quit(1) }
+  }
 }

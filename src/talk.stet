@@ -1,22 +1,108 @@
-// Handles one connection: it reads each line, and sends the reply.
+// Handles one connection. Only this task writes to its socket, so a slow reader delays nobody else.
 import net
+import shared_state
 import tasks
-import server/listener
-import ./phrase
+import server/listener { Connection }
+import ./command { Command }
+import ./help
+import ./town { Seat, Shared }
 
 const max_line_size = 256
 
 pub const options: listener.Options = listener.Options {
+  idle_timeout: 1h,  // Players wait for their friends, and think.
   shutdown_timeout: 4s,
+  files_per_connection: 0,
+  memory_per_connection: 160 << 10,  // One full outbox being sent, and another waiting.
   limits: tasks.Limits { cpu: :per_slice(10s), memory: 1 << 20 },
 }
 
-pub fn handle_connection(edit connection: listener.Connection) {
+// However the connection ends, even in a panic, its Rider is dropped, and that frees the place.
+unique type Rider { seat: Seat } cleanup leave(seat)
+
+fn leave(seat: Seat) {
+  shared_state.change(Shared, (town, tx) => town.leave(edit tx, seat))
+}
+
+pub fn handle_connection(edit connection: Connection) {
+  connection.send(help.welcome)
+  if board(edit connection) is some(rider) { ride(edit connection, rider.seat) }
+}
+
+// Returns none if the player quits without joining a float.
+fn board(edit connection: Connection) -> Rider? {
   loop {
     connection.mark_idle()
-    line = connection.read_line(max_line_size).utf8_lossy()
-    played = phrase.parse(line) catch _ { return connection.send("That isn't a phrase.\n") }
-    connection.send("{played.spoken()} weighs {played.weight()}.\n")
+    line = connection.read_line(max_line_size) catch :too_long { refuse_long_line(edit connection) }
+    match understand(edit connection, line) {
+      :join("") | :go | :play(_) | :look => connection.send(help.how_to_join)
+      :join(float) => {
+        seed = Random.bytes(8).load_le64(0)
+        seat = shared_state.change(Shared, (town, tx) => town.join(edit tx, float, seed)) catch e {
+          connection.send(help.refused(e))
+          continue
+        }
+
+        return Rider { seat }
+      }
+      :help => connection.send(help.rules)
+      :quit => return none
+      :nothing => {}
+    }
+  }
+}
+
+fn ride(edit connection: Connection, seat: Seat) {
+  loop {
+    outbox = shared_state.change(Shared, (town, _) => town.take_outbox(seat.drummer))
+    connection.send(outbox.text)
+    if outbox.is_last { return }
+
+    connection.mark_idle()
+    line = read_line_or_wake(edit connection, seat) else continue
+    typed = understand(edit connection, line)
+    if typed is :quit { return }
+    connection.send(obey(typed, seat) catch e { help.refused(e) })
+  }
+}
+
+// Returns what to tell this player, apart from the letters that the command puts in the outboxes.
+fn obey(typed: Command, seat: Seat) -> Text {
+  match typed {
+    :go => shared_state.change(Shared, (town, tx) => town.go(edit tx, seat))
+    :play(phrase) => shared_state.change(Shared, (town, tx) => town.play(edit tx, seat, phrase))
+    :look => shared_state.change(Shared, (town, tx) => town.look(edit tx, seat))
+    :join(_) => return "You're already on a float.\n"
+    :help => return help.rules
+    :quit | :nothing => {}
+  }
+
+  ""
+}
+
+// Returns none if there's output to send first.
+fn read_line_or_wake(edit connection: Connection, seat: Seat) -> List<u8>? {
+  connection.read_line_or(
+    max_line_size,
+    town.output_added_for(seat.drummer),
+    () => shared_state.read(Shared, town => town.has_output(seat.drummer)),
+  ) catch :too_long {
+    refuse_long_line(edit connection)
+  }
+}
+
+// Returns a blank line to stand in for it.
+fn refuse_long_line(edit connection: Connection) -> List<u8> {
+  connection.skip_line()
+  connection.send("That line is too long. Nobody heard it.\n")
+  []
+}
+
+// People make typos, so a bad line is explained, and the connection stays open.
+fn understand(edit connection: Connection, line: [u8]) -> Command {
+  command.parse(line.utf8_lossy()) catch problem {
+    connection.send(help.bad_phrase(problem))
+    :nothing
   }
 }
 
@@ -24,6 +110,8 @@ pub fn handle_connection(edit connection: listener.Connection) {
 pub fn send_goodbye(socket: net.Conn, reason: listener.EndReason) {
   match reason {
     :full => _ = Net.write(socket, "The town is full. Try again later.\n")
-    :draining | :idle | :too_long | :stopped(_) | :closed | :aborted => {}
+    :draining => _ = Net.write(socket, "The festival is over for tonight.\n")
+    :idle => _ = Net.write(socket, "You've been quiet for an hour, and are helped down.\n")
+    :too_long | :stopped(_) | :closed | :aborted => {}
   }
 }

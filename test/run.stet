@@ -13,8 +13,7 @@ fn main() {
   if Exec.stream(server, :output)?.next() is none { panic("the server didn't start") }
 
   client = net.connect("127.0.0.1", port)
-  client.add("don ka\n".bytes)
-  if (client.next() else []).utf8_lossy() != "don ka weighs 4.\n" { panic("wrong weight") }
+  if not (client.next() else []).starts_with("KEEP THE FLOAT UPRIGHT") { panic("no welcome") }
 
   if exec.stop(server, :term, 10s) is not :exited(0) { panic("the server didn't stop cleanly") }
 }

@@ -1,0 +1,30 @@
+// Reads a line that a player typed.
+import unicode
+import ./phrase { BadPhrase, Phrase }
+
+pub type Command = join(float: Text) | go | play(Phrase) | look | help | quit | nothing
+
+// Any line that isn't a command is meant as a phrase.
+pub fn parse(line: Str) -> Command fails BadPhrase {
+  match line.lower_ascii().words().list() {
+    [] => :nothing
+    ["join", ..] => :join(unicode.name_key(line.trim()["join".size..]))
+    ["go"] => :go
+    ["look"] => :look
+    ["help"] | ["?"] => :help
+    ["quit"] => :quit
+    else => :play(phrase.parse(line))
+  }
+}
+
+expect parse(" Join  Night Heron ") == :join("night heron")
+expect parse("join 祭") == :join("祭")
+expect parse("join") == :join("")
+expect parse("GO") == :go
+expect parse(" \t") == :nothing
+expect parse("don ka") == :play(Phrase { strokes: [:don, :ka] })
+expect parse("go left") fails :unknown_syllable
+
+test "any line is read or refused" (line: Text) {
+  _ = parse(line) catch _ { :nothing }
+}

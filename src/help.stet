@@ -1,0 +1,48 @@
+// What the server says to one player alone: the rules, and why a line was refused.
+import ./narration { stroke_weights }
+import ./parade { Refusal }
+import ./phrase { BadPhrase, max_strokes }
+import ./words
+
+pub const how_to_join: Text =
+  "> Type join and a name for your float, the same one as your friends.\n"
+
+pub const welcome: Text = """
+  KEEP THE FLOAT UPRIGHT
+  It's festival night in Yuragi. Three to five drummers ride the tall float.
+  Each of you knows one thing about the street ahead, and can only drum it.
+  But every stroke throws weight to your side. Type help for the rules.
+
+  {how_to_join}
+  """
+
+pub const rules: Text = """
+  Reach each corner leaning no more than 1 either way. The lean is the sum of:
+    turn   A left turn throws the tower right, and a right turn throws it left:
+           {words.swings()}.
+    tower  It already leans by up to 2.
+    wind   With four drummers or more, it may push 2.
+    crowd  With five drummers, it may shove 2.
+    drums  Every stroke pushes toward its drummer's side: {stroke_weights()}.
+  Each drummer is told one thing. In turn, play 1 to {max_strokes} syllables: don doko ka
+  The last drummer can only push one way, so leave them something to push back.
+  Each step of lean past 1 costs a lantern, and the parade always goes on.
+  Commands: join NAME, go, look (see your clue again), help, quit.
+
+  """
+
+pub fn bad_phrase(problem: BadPhrase) -> Text {
+  match problem {
+    :unknown_syllable => "A drum can only say don, doko and ka. Nobody heard that. Try help.\n"
+    :no_strokes | :too_many_strokes =>
+      "A phrase has 1 to {max_strokes} syllables. Nobody heard that.\n"
+  }
+}
+
+pub table refused(refusal: Refusal) -> Str {
+  :float_is_full  => "That float already has five drummers. Try another name.\n"
+  :too_few        => "The haulers won't pull until there are three drummers.\n"
+  :already_moving => "The float is already moving.\n"
+  :not_moving     => "The float is resting, and so are the drums. Type go to start.\n"
+  :out_of_turn    => "It isn't your turn. Nobody heard that.\n"
+}
