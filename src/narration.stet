@@ -1,6 +1,7 @@
 // Turns each notice into the lines that a drummer reads.
 import ./parade { Notice }
 import ./phrase { Stroke, max_strokes }
+import ./picture
 import ./place { Place, max_crew, min_crew }
 import ./recap
 import ./route { Progress, all_lanterns, corners, legs }
@@ -105,11 +106,13 @@ const gasps: List<Text> = [
 ]
 
 fn turned(outcome: Outcome, before: Progress, after: Progress) -> Text {
-  var out = "\n--- The corner! ---\n{recap.text(outcome)}"
+  lost = before.lanterns - after.lanterns
+  crew = outcome.parts.map(part => part.place)
+  var out = "\n--- The corner! ---\n{picture.draw(outcome.lean, crew, after.lanterns, lost)}"
+  out.add(recap.text(outcome))
   if is_upright(outcome.lean) {
     out.add("UPRIGHT! {cheers[before.corner]}\n")
   } else {
-    lost = before.lanterns - after.lanterns
     out.add("SPILL! {gasps[before.corner]}\n")
     out.add("{lanterns(lost)} swung loose, which leaves {after.lanterns}.\n")
   }

@@ -1,0 +1,25 @@
+expect draw(0, [:crane, :carp, :fox], 40, 0).lines().map(line => line[margin..]) == [
+  "      __/\\__",
+  " '-~~========~~-'",
+  "\\o/\\o/         \\o/",
+  "==================",
+  "   |OOOOOOOOOO|",
+  "   |OOOOOOOOOO|",
+  "   |OOOOOOOOOO|",
+  "   |OOOOOOOOOO|",
+  "  [############]",
+  "   (@)      (@)",
+]
+
+expect draw(-3, Place.all, 38, 2).ends_with("**   (@)      (@)\n")
+expect draw(3, Place.all, 38, 2).ends_with("(@)   **\n")
+
+test "the picture shows every lantern, and fits a terminal at any lean" {
+  for lean in -50..=50 {
+    for fallen in 0..=all_lanterns {
+      drawn = draw(lean, Place.all, all_lanterns - fallen, fallen)
+      expect drawn.count("O") == all_lanterns - fallen and drawn.count("*") == fallen
+      expect drawn.lines().all(line => line.size <= 80)
+    }
+  }
+}
