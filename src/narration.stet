@@ -2,7 +2,7 @@
 import ./parade { Notice }
 import ./phrase { Stroke, max_strokes }
 import ./picture
-import ./place { Place, max_crew, min_crew }
+import ./place { Place, min_crew }
 import ./recap
 import ./route { Progress, all_lanterns, corners, legs }
 import ./stretch { Outcome, Part, Play, View, drum_push, is_upright }
@@ -32,8 +32,7 @@ fn resting(crew_size: Int, progress: Progress) -> Text {
   }
 
   if progress.is_finished() { return "> Anyone can type go for another parade.\n" }
-  room = if crew_size < max_crew { " of {max_crew}" } else { "" }
-  "> {crew_size}{room} aboard. Anyone can type go to start down {legs[progress.corner].name}.\n"
+  "> {crew_size} aboard. Anyone can type go to start down {legs[progress.corner].name}.\n"
 }
 
 fn set_off(progress: Progress, parts: [Part]) -> Text {
@@ -76,7 +75,7 @@ fn your_turn(view: View) -> Text {
     "Your turn, {view.place.title}."
   }
 
-  "> {call} Up to {max_strokes} of {stroke_weights()}, to the {view.place.side.name}.\n"
+  "> {call}\n  Play 1 to {max_strokes} syllables. They push {view.place.side.name}: {stroke_weights()}.\n"
 }
 
 pub fn stroke_weights() -> Text {
@@ -114,7 +113,13 @@ fn turned(outcome: Outcome, before: Progress, after: Progress) -> Text {
     out.add("UPRIGHT! {cheers[before.corner]}\n")
   } else {
     out.add("SPILL! {gasps[before.corner]}\n")
-    out.add("{lanterns(lost)} swung loose, which leaves {after.lanterns}.\n")
+    out.add(
+      if lost == 0 {
+        "There were no lanterns left to lose.\n"
+      } else {
+        "{lanterns(lost)} swung loose, which leaves {after.lanterns}.\n"
+      }
+    )
   }
 
   if after.is_finished() {

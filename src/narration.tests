@@ -44,3 +44,10 @@ test "every corner has the crowd's call, and the last has a verdict" {
   expect shown.contains(call)
   expect shown.contains("You reach the shrine") == (corner == 7)
 }
+
+test "a spill in the dark loses nothing" {
+  street = Street { slope: :level, turn: :left, tilt: 0 }
+  outcome = Outcome { street, parts: sample_parts(), plays: sample_plays(), lean: 6 }
+  dark = Progress { lanterns: 0 }
+  expect turned(outcome, dark, dark.after_corner(6)).contains("no lanterns left to lose")
+}

@@ -39,5 +39,11 @@ fn hindsight(outcome: Outcome) -> Text? {
     return "No phrase could have saved it: {name} was handed a lean of {steps(lean_before)}.\n"
   }
 
-  "{name} could have saved it with a weight of {saving.map(weight => "{weight}").join(" or ")}.\n"
+  weights = if saving.size == 1 {
+    "{saving[0]}"
+  } else {
+    "{saving[0]} to {saving[saving.size - 1]}"
+  }
+
+  "{name} could have saved it with a weight of {weights}.\n"
 }

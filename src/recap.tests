@@ -26,7 +26,10 @@ expect reveal_after(["ka", "don doko", "ka ka", "don ka"]) == """
   """
 
 expect reveal_after(["ka", "don doko", "ka ka", "ka"])
-  .ends_with("= lean 3 left\nHare could have saved it with a weight of 3 or 4 or 5.\n")
+  .ends_with("= lean 3 left\nHare could have saved it with a weight of 3 to 5.\n")
 
 expect reveal_after(["don don", "ka", "don don", "don don don don"])
   .ends_with("= lean 5 left\nNo phrase could have saved it: Hare was handed a lean of 17 left.\n")
+
+expect reveal_after(["ka", "don don don doko", "ka ka ka ka", "don"])
+  .ends_with("= lean 3 right\nHare could have saved it with a weight of 1.\n")
