@@ -1,5 +1,6 @@
 // These tests run the real main on a simulated network and clock.
-import server/scenarios { checkpoint, send_sigterm, write_bytes }
+import tasks
+import server/scenarios { checkpoint, close, wait, send_sigterm, write_bytes }
 
 fn with_server(scenario: fn()) {
   scenarios.run(main, settings: ["--listen", "127.0.0.1:8090"], scenario)
@@ -54,6 +55,136 @@ test "a player needs a float to play, and a sixth has to find another" with scen
     expect send("sixth", "join HERON\n").starts_with("That float already has five")
     expect send("sixth", "join moon\n").starts_with("You are Crane")
     expect write_bytes("sixth", "quit\n", 1s).is_closed()
+  })
+}
+
+test "there is no chat: the crew hears nothing but a phrase in its turn" with scenarios {
+  with_server(() => {
+    gather(3)
+    _ = send("Crane", "go\n")
+    catch_up(3)
+    long_line = "don ".repeat(5000)
+    for line in [
+      "left!",
+      "don left",
+      "ka ka ka ka ka",
+      long_line,
+      "join left",
+      "go",
+      "look",
+      "help",
+    ] {
+      expect send("Crane", "{line}\n") != ""
+      expect receive("Carp") == ""
+    }
+
+    expect write_bytes("Crane", [0xff, 0, 0x1b, '\n'], 1s).bytes().starts_with("A drum can only")
+    expect send("Fox", "don\n") == "It isn't your turn. Nobody heard that.\n"
+    expect receive("Carp") == ""
+
+    _ = send("Crane", "  dOn\t ka \ndoko\n")
+    expect receive("Fox")
+      == "Crane: DON KA  (4 left; drums so far: 4 left)\nCarp lifts the sticks...\n"
+  })
+}
+
+// This reads only what players are sent, and works from the rules in README.md.
+fn lean_from_clues(briefings: [Text]) -> Int {
+  told = briefings
+    .map(text => text.lines().filter(line => line.starts_with("Only you")).join(" "))
+    .join(" ")
+  swing = if told.contains("uphill") { 1 } else if told.contains("downhill") { 5 } else { 3 }
+  pushes = [
+    ("turn left", swing),
+    ("turn right", -swing),
+    ("leans 2 left", -2),
+    ("leans 1 left", -1),
+    ("leans 1 right", 1),
+    ("leans 2 right", 2),
+    ("pushes 2 left", -2),
+    ("pushes 2 right", 2),
+    ("shoves 2 left", -2),
+    ("shoves 2 right", 2),
+  ]
+  pushes.sum(((clue, push)) => if told.contains(clue) { push } else { 0 })
+}
+
+test "over a whole parade, each lean shown follows from the clues and phrases" with scenarios {
+  with_server(() => {
+    size = each(3, 4, 5)
+    gather(size)
+    phrases = [("ka", 1), ("don doko", 5), ("doko ka ka", 4), ("don don don doko", 11)]
+    var lanterns = 40, shown = ""
+    for corner in 0..8 {
+      first = send("Crane", "go\n")
+      briefings = [first] + players[1..size].map(player => receive(player))
+      expect briefings.all(text => text.count("Only you know") == 1)
+
+      var lean = lean_from_clues(briefings)
+      for turn in 0..size {
+        player = players[(corner + turn) % size]
+        (phrase, weight) = phrases[(corner + 3 * turn) % 4]
+        lean += if player == "Carp" or player == "Hare" { weight } else { -weight }
+        shown = send(player, "{phrase}\n")
+      }
+
+      side = if lean < 0 { " left" } else if lean > 0 { " right" } else { "" }
+      expect shown.contains("= lean {lean.abs()}{side}\n")
+      expect shown.contains(if lean.abs() <= 1 { "UPRIGHT!" } else { "SPILL!" })
+      lanterns = max(lanterns - max(lean.abs() - 1, 0), 0)
+      catch_up(size)
+    }
+
+    expect shown.contains("You reach the shrine with {lanterns} of 40 lanterns.")
+  })
+}
+
+test "a dropped connection halts the float until its player is back" with scenarios {
+  with_server(() => {
+    gather(3)
+    _ = send("Crane", "go\ndon\n")
+    close("Fox")
+    expect receive("Crane").contains("Fox has climbed down.\nThe haulers stop.")
+    expect send("Crane", "go\n").starts_with("The haulers won't pull")
+
+    expect send("Fox", "join heron\n").contains("You are Fox")
+    expect send("Fox", "go\n").contains("Ropemakers' Row (1 of 8), 40 lanterns lit")
+  })
+}
+
+test "a player can think for most of an hour" with scenarios {
+  with_server(() => {
+    gather(3)
+    wait(59m)
+    expect send("Crane", "go\n").contains("Your turn")
+    wait(2m)
+    expect receive("Carp").ends_with("You've been quiet for an hour, and are helped down.\n")
+  })
+}
+
+// With `only: []` there are no faults, and just the order of the server's tasks changes.
+test "six who join at once fill five different places" with scenarios {
+  with_server(() => {
+    for i in 0..6 { _ = receive("player-{i}") }
+    replies = simulate(only: [], () => tasks.map_index(6, i => send("player-{i}", "join heron\n")))
+    for player in players {
+      expect replies.count(reply => reply.starts_with("You are {player}")) == 1
+    }
+
+    expect replies.count(reply => reply.starts_with("That float already has five")) == 1
+  })
+}
+
+test "when everyone says go and drums at once, one street is dealt and all hear the same"
+    with scenarios {
+  with_server(() => {
+    gather(3)
+    replies = simulate(only: [], () => tasks.map_index(3, i => send(players[i], "go\ndon\n")))
+    heard = List.filled_by(3, i => replies[i] + receive(players[i]))
+    for text in heard {
+      expect text.count("Only you know") == 1 and text.count("Crane: DON") == 1
+      expect text.count(": DON") == heard[0].count(": DON")
+    }
   })
 }
 
