@@ -1,8 +1,12 @@
-// Tries the built server over real sockets. It's given the program's path in PROGRAM, and a free
-// port in PORT.
+// Tries the built server over real sockets: many full crews parade at once, beside a player who
+// floods it and never reads. It's given the program's path in PROGRAM, and a free port in PORT.
 import exec
 import net
 import settings
+import tasks
+import server/listener { Connection }
+
+const crews = 40
 
 fn main() {
   program = Env.get("PROGRAM") else panic("PROGRAM isn't set")
@@ -12,8 +16,38 @@ fn main() {
     else panic("the server didn't start")
   if Exec.stream(server, :output)?.next() is none { panic("the server didn't start") }
 
-  client = net.connect("127.0.0.1", port)
-  if not (client.next() else []).starts_with("KEEP THE FLOAT UPRIGHT") { panic("no welcome") }
+  flooder = net.connect("127.0.0.1", port)
+  flooder.add("join flood\n{"x".repeat(4 << 20)}\n{"help\n".repeat(10_000)}".bytes)
+
+  scores = tasks.map_index(crews * 5, player => {
+    socket = net.connect("127.0.0.1", port)
+    var connection = listener.wrap_outgoing(socket.id(), 30s)
+    parade(edit connection, "crew {player / 5}")
+  })
+
+  for crew in scores.chunks(5) {
+    if not crew.all(score => score == crew[0]) { panic("a crew disagrees on its score") }
+  }
 
   if exec.stop(server, :term, 10s) is not :exited(0) { panic("the server didn't stop cleanly") }
+}
+
+// Plays from the first corner to the shrine, and returns the line that gives the score.
+fn parade(edit connection: Connection, float: Str) -> Text {
+  connection.send("join {float}\n")
+  var is_leader = false, corners = 0
+  loop {
+    line = connection.read_line(80).utf8_lossy()  // Every line has to fit a terminal.
+    if line.starts_with("You are Crane") { is_leader = true }
+    if is_leader and line.starts_with("> 5 aboard") { connection.send("go\n") }
+    if line.starts_with("> Your turn") or line.starts_with("> You're last") {
+      connection.send("don ka\n")
+    }
+
+    if line == "What everybody knew:" { corners += 1 }
+    if line.contains("You reach the shrine") {
+      if corners != 8 { panic("a corner wasn't revealed") }
+      return line
+    }
+  }
 }
