@@ -19,3 +19,17 @@
 4. Until the corner, only I see my clue. After it, everyone sees what everybody knew.
 5. There is no chat: all that my crew gets from me is one phrase, in my turn.
 6. A spill costs lanterns and nothing else.
+
+## Other rules that a player would notice
+- Drummers are named for their places, since a chosen name could carry chat. A float's name is never
+  shown, and its case doesn't matter.
+- The order of play moves on by one place at each corner. Who is told about what is shuffled, and
+  everyone sees it.
+- A line that's out of turn, isn't a phrase or is over 256 bytes is refused, and only its sender knows.
+- Someone who joins a moving float watches, and drums from the next stretch. A sixth is turned away.
+- If a drummer leaves mid-stretch, the stretch is dropped unrevealed, at no cost, and `go` deals a new
+  street for it. Whenever someone leaves, the drummer in the last place moves into the gap.
+- With no lanterns left, the parade still goes on. After the shrine, `go` starts another with all 40.
+- A float is forgotten when its last drummer leaves.
+- There's no clock on a turn. A player is disconnected after an hour without typing, or once 64 KB of
+  their crew's output is waiting for them.

@@ -57,7 +57,7 @@ pub fn Parade.join(edit self, drummer: DrummerId) -> List<Letter> fails Refusal 
   letters + @look(drummer)
 }
 
-// The newest drummer fills the gap, so that both sides stay manned. A stretch that loses a drummer
+// The last place fills the gap, so both sides keep their drummers. A stretch that loses a drummer
 // is dropped, and a new street is dealt for it, so nobody learns two clues by changing places.
 pub fn Parade.leave(edit self, drummer: DrummerId) -> List<Letter> {
   claim @progress == old @progress

@@ -59,7 +59,7 @@ test "a latecomer watches until the corner, and is then dealt in" {
   expect parade.go().any(letter => letter.to == late and letter.notice is :told(_))
 }
 
-test "a drummer who leaves halts the float, at no cost, and the newest takes their place" {
+test "a drummer who leaves halts the float, at no cost, and the last place fills the gap" {
   var parade = crew_of(4)
   _ = parade.go()
   letters = parade.leave(DrummerId(1))
