@@ -139,6 +139,59 @@ test "over a whole parade, each lean shown follows from the clues and phrases" w
   })
 }
 
+// Returns the three clues of the stretch that Crane starts, in an order that doesn't depend on who
+// was told what.
+fn start_and_collect_clues() -> List<Text> {
+  briefings = [send("Crane", "go\n"), receive("Carp"), receive("Fox")]
+  clues =
+    briefings.join("").lines().filter(line => line.starts_with("Only you")).map(line => Text(line))
+  expect clues.size == 3
+  clues.sorted()
+}
+
+// A crew of three has 30 streets, and 40 fair deals give about 22 different ones. They give 10 or
+// fewer less than once in a hundred billion tries.
+fn expect_varied_streets(next_street: fn() -> List<Text>) {
+  var seen = Set<List<Text>>()
+  for _ in 0..40 { seen.add(next_street()) }
+  expect seen.size > 10
+}
+
+test "each corner has a street of its own, in this parade and the next" with scenarios {
+  with_server(() => {
+    gather(3)
+    var corner = 0
+    expect_varied_streets(() => {
+      clues = start_and_collect_clues()
+      for turn in 0..3 { _ = send(players[(corner + turn) % 3], "ka\n") }
+      corner = (corner + 1) % 8
+      clues
+    })
+  })
+}
+
+test "a stretch that was halted is dealt a new street" with scenarios {
+  with_server(() => {
+    gather(3)
+    expect_varied_streets(() => {
+      clues = start_and_collect_clues()
+      close("Fox")
+      _ = receive("Fox")
+      _ = send("Fox", "join heron\n")
+      clues
+    })
+  })
+}
+
+test "a new float doesn't start on the street that the last one of its name did" with scenarios {
+  with_server(() => expect_varied_streets(() => {
+    gather(3)
+    clues = start_and_collect_clues()
+    for player in players[..3] { close(player) }
+    clues
+  }))
+}
+
 test "a dropped connection halts the float until its player is back" with scenarios {
   with_server(() => {
     gather(3)

@@ -41,3 +41,24 @@ test "each drummer is told about something different" (size: CrewSize, corner: u
   expect Set.of(stretch.parts.map(part => part.place)) == Set.of(Place.all[..size])
   expect Set.of(stretch.parts.map(part => part.topic)) == Set.of(Topic.all[..size])
 }
+
+// Everyone sees who is told about what, so that mustn't narrow down the street.
+test "three drummers are told their topics in every order, on every street" {
+  var rng = random.new(1), seen = Set<(List<Topic>, Street)>()
+  for _ in 0..5000 {
+    stretch = deal(3, 0, edit rng)
+    seen.add((stretch.parts.map(part => part.topic), stretch.street))
+  }
+
+  expect seen.size == 6 * 30
+}
+
+test "a larger crew is told its topics in every order" {
+  (size, orders) = each((4, 24), (5, 120))
+  var rng = random.new(1), seen = Set<List<Topic>>()
+  for _ in 0..2000 {
+    seen.add(deal(size, 0, edit rng).parts.map(part => part.topic))
+  }
+
+  expect seen.size == orders
+}
