@@ -1,6 +1,6 @@
 import ./phrase { parse }
 import ./place { Side }
-import ./street { Street }
+import ./street { Clue, Street }
 
 fn sample_parts() -> List<Part> {
   [
@@ -50,4 +50,75 @@ test "a spill in the dark loses nothing" {
   outcome = Outcome { street, parts: sample_parts(), plays: sample_plays(), lean: 6 }
   dark = Progress { lanterns: 0 }
   expect turned(outcome, dark, dark.after_corner(6)).contains("no lanterns left to lose")
+}
+
+test "each drummer is told where they stand, and which way their strokes push" {
+  (place, name, spot, side) = each(
+    (Place.crane, "Crane", "front left", "left"),
+    (Place.carp, "Carp", "front right", "right"),
+    (Place.fox, "Fox", "back left", "left"),
+    (Place.hare, "Hare", "back right", "right"),
+    (Place.turtle, "Turtle", "middle left", "left"),
+  )
+  expect text(:seated(place)) == "You are {name}, at the {spot} of the float.\n"
+  expect text(:joined(place)) == "{name} climbs up to the {spot}.\n"
+  expect text(:waiting_for(place)) == "{name} lifts the sticks...\n"
+
+  (heard, call) = each(
+    (0, "Your turn, {name}."),
+    (1, "Your turn, {name}."),
+    (2, "You're last, {name}: balance it!"),
+  )
+  view = View { place, clue: :tilt(0), parts: sample_parts(), plays: copy sample_plays()[..heard] }
+  expect text(:your_turn(view))
+    == "> {call}\n  Play 1 to 4 syllables. They push {side}: ka=1 doko=2 don=3.\n"
+}
+
+fn briefing_about(clue: Clue) -> Text {
+  text(:told(View { place: :fox, clue, parts: sample_parts(), plays: [] }))
+}
+
+expect briefing_about(:tilt(1)) == "Only you know: the tower already leans 1 right.\n\n"
+
+expect briefing_about(:slope(:uphill)).lines() == [
+  "Only you know: the street runs uphill.",
+  "The turn will throw the tower by 1, but you don't know which way.",
+  "",
+]
+
+expect text(:watching) == "You're watching this stretch, and will drum in the next.\n\n"
+expect text(:moved(:hare, :fox)) == "Hare moves to the back left, and is Fox from now on.\n"
+
+expect text(:resting(4, Progress { corner: 1 }))
+  == "> 4 aboard. Anyone can type go to start down Eel Market.\n"
+
+test "a corner shows the picture, the reveal and the lanterns that it cost" {
+  street = Street { slope: :downhill, turn: :right, tilt: -1 }
+  outcome = Outcome { street, parts: sample_parts(), plays: sample_plays(), lean: -3 }
+  before = Progress { corner: 7, lanterns: 33 }
+  expect text(:turned(outcome, before, Progress { corner: 8, lanterns: 31 })) == """
+
+    --- The corner! ---
+    {picture.draw(-3, [:crane, :carp, :fox], 31, 2)}What everybody knew:
+      Crane   the tower already leans 1 left    ka doko              3 left
+      Carp    the haulers turn right            don don ka           7 right
+      Fox     the street runs downhill          ka                   1 left
+      turn 5 left + tower 1 left + drums 3 right
+      = lean 3 left
+    No phrase could have saved it: Fox was handed a lean of 2 left.
+    SPILL! "Ganbare!" The priest pretends not to have seen.
+    2 lanterns swung loose, which leaves 31.
+
+    *** You reach the shrine with 31 of 40 lanterns. ***
+    A fine glow, and a few gaps to tell stories about.
+
+
+    """
+}
+
+test verdict {
+  40 => "Not one lost. Yuragi will teach your drum language to its children."
+  39 => "The float blazes like a second moon. The other crews go very quiet."
+  1  => "A brave flicker. The lantern maker sends you his warmest thanks."
+  0  => "You arrive in the dark, still drumming. The cheer is the loudest of the night."
 }

@@ -23,3 +23,11 @@ test "the picture shows every lantern, and fits a terminal at any lean" {
     }
   }
 }
+
+test "the tower tips toward the side that it leans to" {
+  roof_at =
+    [-4, 0, 4].map(lean => draw(lean, Place.all, 40, 0).find('_') else panic("it has a roof"))
+  expect roof_at[0] < roof_at[1] < roof_at[2]
+  expect draw(-4, Place.all, 40, 0).contains("\\OOOOOOOOOO\\")
+  expect draw(4, Place.all, 40, 0).contains("/OOOOOOOOOO/")
+}

@@ -1,0 +1,17 @@
+// Part of this text is typed by hand and part is worked out. Both have to give README.md's numbers.
+expect rules.lines()[..10] == [
+  "Reach each corner leaning no more than 1 either way. The lean is the sum of:",
+  "  turn   A left turn throws the tower right, and a right turn throws it left:",
+  "         1 if uphill, 3 if level, 5 if downhill.",
+  "  tower  It already leans by up to 2.",
+  "  wind   With four drummers or more, it may push 2.",
+  "  crowd  With five drummers, it may shove 2.",
+  "  drums  Every stroke pushes toward its drummer's side: ka=1 doko=2 don=3.",
+  "Each drummer is told one thing. In turn, play 1 to 4 syllables: don doko ka",
+  "The last drummer can only push one way, so leave them something to push back.",
+  "Each step of lean past 1 costs a lantern, and the parade always goes on.",
+]
+
+expect bad_phrase(:too_many_strokes) == "A phrase has 1 to 4 syllables. Nobody heard that.\n"
+expect refused(:already_moving) == "The float is already moving.\n"
+expect refused(:not_moving) == "The float is resting, and so are the drums. Type go to start.\n"
