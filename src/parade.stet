@@ -3,7 +3,7 @@
 // The float rests before each stretch, until a drummer says go. Each change returns the letters
 // that tell the crew about it. A Notice holds no text, so nothing that's typed can reach the
 // others.
-import random { Rng }
+import random
 import ./phrase { Phrase }
 import ./place { Place, max_crew, min_crew }
 import ./route { Progress }
@@ -35,11 +35,10 @@ pub type Parade {
   pub readonly crew: List<DrummerId> = [],
   pub readonly progress: Progress = Progress {},
   stretch: Stretch? = none,
-  rng: Rng,
 }
   claim @crew.size <= max_crew
 
-pub fn Parade.new(seed: i128) -> Parade { Parade { rng: random.new(seed) } }
+pub fn Parade.new() -> Parade { Parade {} }
 
 fn Parade.place_of(self, drummer: DrummerId) -> Place {
   Place.all[@crew.find(drummer) else panic("only the crew can act on a float")]
@@ -94,7 +93,10 @@ pub fn Parade.look(self, drummer: DrummerId) -> List<Letter> {
   notices.map(notice => Letter { to: drummer, notice })
 }
 
-pub fn Parade.go(edit self) -> List<Letter> fails Refusal {
+// `seed` decides the street and who is told about what, so it has to be new each time. A float
+// keeps no generator, since a generator's output can predict it, and each reveal publishes that
+// output.
+pub fn Parade.go(edit self, seed: u64) -> List<Letter> fails Refusal {
   // Three drummers can always go on, however many lanterns they've lost.
   claim succeeds == (old @stretch is none and @crew.size >= 3)
 
@@ -102,7 +104,8 @@ pub fn Parade.go(edit self) -> List<Letter> fails Refusal {
   if @crew.size < min_crew { fail Refusal.too_few }
   if @progress.is_finished() { @progress = Progress {} }
 
-  dealt = stretch.deal(@crew.size, @progress.corner, edit @rng)
+  var rng = random.new(seed)
+  dealt = stretch.deal(@crew.size, @progress.corner, edit rng)
   @stretch = dealt
   @tell_all(:set_off(@progress, dealt.parts))
     + @tell_each(place => briefing(dealt, place))

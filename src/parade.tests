@@ -4,15 +4,15 @@ import ./place { CrewSize }
 import ./street { Clue }
 
 // Drummer 0 is the Crane, drummer 1 is the Carp, and so on.
-fn crew_of(size: Int, seed: Int = 1) -> Parade {
-  var parade = Parade.new(seed)
+fn crew_of(size: Int) -> Parade {
+  var parade = Parade.new()
   for id in 0..size { _ = parade.join(DrummerId(id)) }
   parade
 }
 
 // Plays one stretch, in which each drummer goes only by the letter that says it's their turn.
-fn Parade.ride(edit self, choose: fn(View) -> Phrase) {
-  var letters = @go()
+fn Parade.ride(edit self, choose: fn(View) -> Phrase, seed: u64 = 1) {
+  var letters = @go(seed)
   while letters.first_where(letter => letter.notice is :your_turn(_)) is some(letter) {
     :your_turn(view) = letter.notice else panic("it was just found")
     letters = @play(letter.to, choose(view))
@@ -21,47 +21,47 @@ fn Parade.ride(edit self, choose: fn(View) -> Phrase) {
 
 test "a float takes three to five drummers" {
   var pair = crew_of(2), full = crew_of(5)
-  expect pair.go() fails :too_few
+  expect pair.go(1) fails :too_few
   expect full.join(DrummerId(5)) fails :float_is_full
 }
 
 test "a phrase is only taken in its drummer's turn" {
   var parade = crew_of(3)
   expect parade.play(DrummerId(0), parse("don")) fails :not_moving
-  _ = parade.go()
-  expect parade.go() fails :already_moving
+  _ = parade.go(1)
+  expect parade.go(1) fails :already_moving
   expect parade.play(DrummerId(1), parse("don")) fails :out_of_turn
   _ = parade.play(DrummerId(0), parse("don"))
   expect parade.play(DrummerId(0), parse("don")) fails :out_of_turn
 }
 
-test "a crew with a language keeps every lantern" (size: CrewSize, seed: Int) {
-  var parade = crew_of(size, seed)
-  for _ in 0..8 { parade.ride(language.choose_phrase) }
+test "a crew with a language keeps every lantern" (size: CrewSize, seeds: [u64; 8]) {
+  var parade = crew_of(size)
+  for seed in seeds { parade.ride(language.choose_phrase, seed) }
   expect parade.progress == Progress { corner: 8, lanterns: 40 }
 }
 
 test "a crew that spills every lantern still reaches the shrine, and can parade again" {
   var parade = crew_of(3)
-  for _ in 0..8 { parade.ride(_ => parse("don don don don")) }
+  for seed in 0..8 { parade.ride(_ => parse("don don don don"), u64(seed)) }
   expect parade.progress == Progress { corner: 8, lanterns: 0 }
-  _ = parade.go()
+  _ = parade.go(1)
   expect parade.progress == Progress { corner: 0, lanterns: 40 }
 }
 
 test "a latecomer watches until the corner, and is then dealt in" {
   var parade = crew_of(3)
-  _ = parade.go()
+  _ = parade.go(1)
   late = DrummerId(3)
   expect parade.join(late).has(Letter { to: late, notice: :watching })
   expect parade.play(late, parse("ka")) fails :out_of_turn
   for id in 0..3 { _ = parade.play(DrummerId(id), parse("ka")) }
-  expect parade.go().any(letter => letter.to == late and letter.notice is :told(_))
+  expect parade.go(1).any(letter => letter.to == late and letter.notice is :told(_))
 }
 
 test "a drummer who leaves halts the float, at no cost, and the last place fills the gap" {
   var parade = crew_of(4)
-  _ = parade.go()
+  _ = parade.go(1)
   letters = parade.leave(DrummerId(1))
   expect letters.filter(letter => letter.to == DrummerId(3)).map(letter => letter.notice)
     == [:left(:carp), :moved(:hare, :carp), :seated(:carp), :halted, :resting(3, Progress {})]
@@ -71,20 +71,26 @@ test "a drummer who leaves halts the float, at no cost, and the last place fills
 
 test "a watcher who leaves doesn't halt the float" {
   var parade = crew_of(3)
-  _ = parade.go()
+  _ = parade.go(1)
   _ = parade.join(DrummerId(3))
   expect parade.leave(DrummerId(3)).all(letter => letter.notice == :left(:hare))
   _ = parade.play(DrummerId(0), parse("ka"))
 }
 
 type Drummer = Int where 0 <= it < 6
-type Step = come_or_leave(Drummer) | go | look(Drummer) | play(Drummer, Phrase) | all_play(Phrase)
+
+type Step =
+  | come_or_leave(Drummer)
+  | go(seed: u64)
+  | look(Drummer)
+  | play(Drummer, Phrase)
+  | all_play(Phrase)
 
 fn Parade.take_step(edit self, step: Step) -> List<Letter> {
   match step {
     :come_or_leave(id) if @crew.has(DrummerId(id)) => @leave(DrummerId(id))
     :come_or_leave(id) => @join(DrummerId(id)) catch _ { [] }
-    :go => @go() catch _ { [] }
+    :go(seed) => @go(seed) catch _ { [] }
     :look(id) if @crew.has(DrummerId(id)) => @look(DrummerId(id))
     :play(id, phrase) if @crew.has(DrummerId(id)) => @play(DrummerId(id), phrase) catch _ { [] }
     :look(_) | :play(_, _) => []
@@ -101,11 +107,11 @@ fn Parade.take_step(edit self, step: Step) -> List<Letter> {
 
 test "whoever comes and goes, each clue reaches one drummer, and the whole crew sees it revealed" (
   size: CrewSize,
-  seed: Int,
+  seed: u64,
   steps: List<Step>,
 ) {
-  var parade = crew_of(size, seed), clues = Map<DrummerId, Clue>()
-  for step in [Step.go] + steps {
+  var parade = crew_of(size), clues = Map<DrummerId, Clue>()
+  for step in [Step.go(seed)] + steps {
     letters = parade.take_step(step)
     for letter in letters {
       expect parade.crew.has(letter.to)

@@ -37,8 +37,7 @@ fn board(edit connection: Connection) -> Rider? {
     match understand(edit connection, line) {
       :join("") | :go | :play(_) | :look => connection.send(help.how_to_join)
       :join(float) => {
-        seed = Random.bytes(8).load_le64(0)
-        seat = shared_state.change(Shared, (town, tx) => town.join(edit tx, float, seed)) catch e {
+        seat = shared_state.change(Shared, (town, tx) => town.join(edit tx, float)) catch e {
           connection.send(help.refused(e))
           continue
         }
@@ -69,7 +68,10 @@ fn ride(edit connection: Connection, seat: Seat) {
 // Returns what to tell this player, apart from the letters that the command puts in the outboxes.
 fn obey(typed: Command, seat: Seat) -> Text {
   match typed {
-    :go => shared_state.change(Shared, (town, tx) => town.go(edit tx, seat))
+    :go => {
+      seed = Random.bytes(8).load_le64(0)
+      shared_state.change(Shared, (town, tx) => town.go(edit tx, seat, seed))
+    }
     :play(phrase) => shared_state.change(Shared, (town, tx) => town.play(edit tx, seat, phrase))
     :look => shared_state.change(Shared, (town, tx) => town.look(edit tx, seat))
     :join(_) => return "You're already on a float.\n"

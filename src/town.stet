@@ -29,10 +29,9 @@ fn Town.visit_tables(edit self, edit visitor: Visitor) {
 
 pub fn new() -> SharedState<Town> { shared_state.new(Town {}, Town.visit_tables) }
 
-// `seed` decides the streets, if this is a new float.
-pub fn Town.join(edit self, edit tx: Tx, float: Str, seed: u64) -> Seat {
+pub fn Town.join(edit self, edit tx: Tx, float: Str) -> Seat {
   drummer = DrummerId(@next_id)
-  letters = @floats.get_or_insert(float, Parade.new(seed)).join(drummer)
+  letters = @floats.get_or_insert(float, Parade.new()).join(drummer)
   @next_id += 1
   @outboxes.put(drummer, Outbox {})
   @deliver(edit tx, letters)
@@ -48,8 +47,8 @@ pub fn Town.leave(edit self, edit tx: Tx, seat: Seat) {
   @deliver(edit tx, letters)
 }
 
-pub fn Town.go(edit self, edit tx: Tx, seat: Seat) {
-  letters = @floats.at_to_edit(seat.float).go()
+pub fn Town.go(edit self, edit tx: Tx, seat: Seat, seed: u64) {
+  letters = @floats.at_to_edit(seat.float).go(seed)
   @deliver(edit tx, letters)
 }
 
