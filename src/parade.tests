@@ -1,5 +1,6 @@
 import ./language
-import ./phrase { parse }
+import ./model { Deal, Model }
+import ./phrase { Stroke, parse }
 import ./place { CrewSize }
 import ./street { Clue }
 
@@ -77,6 +78,40 @@ test "a watcher who leaves doesn't halt the float" {
   _ = parade.play(DrummerId(0), parse("ka"))
 }
 
+test "look repeats a drummer's clue and every phrase so far, to that drummer alone" {
+  var parade = crew_of(3)
+  _ = parade.go(1)
+  _ = parade.play(DrummerId(0), parse("don ka"))
+  _ = parade.play(DrummerId(1), parse("doko"))
+  plays: List<Play> = [
+    Play { place: :crane, phrase: parse("don ka") },
+    Play { place: :carp, phrase: parse("doko") },
+  ]
+  view = parade.stretch?.view(:fox) else panic("Fox has a part")
+  expect parade.look(DrummerId(2))
+    == [
+      Notice.seated(:fox),
+      :set_off(Progress {}, view.parts),
+      :told(view),
+      :played([plays[0]]),
+      :played(plays),
+      :your_turn(view),
+    ].map(notice => Letter { to: DrummerId(2), notice })
+}
+
+test "coming and going doesn't bring a lantern back" {
+  var parade = crew_of(3)
+  parade.ride(_ => parse("don don don don"))
+  spilled = parade.progress
+  expect spilled.lanterns < 40
+  expect parade.join(DrummerId(3)).has(Letter { to: DrummerId(3), notice: :resting(4, spilled) })
+  _ = parade.go(2)
+  _ = parade.join(DrummerId(4))
+  _ = parade.leave(DrummerId(0))
+  _ = parade.go(3)
+  expect parade.progress == spilled
+}
+
 type Drummer = Int where 0 <= it < 6
 
 type Step =
@@ -134,4 +169,82 @@ test "whoever comes and goes, each clue reaches one drummer, and the whole crew 
 
     if parade.stretch is none { clues.clear() }
   }
+}
+
+// Finds out what a moving float was dealt, by playing a copy of its stretch to the corner.
+fn Parade.peek(self) -> Deal {
+  var stretch = @stretch else panic("the float should be moving")
+  while stretch.next_to_play() is some(place) { stretch.play(place, parse("ka")) }
+  outcome = stretch.outcome() else panic("everyone has played")
+  Deal { street: outcome.street, topics: outcome.parts.map(part => part.topic) }
+}
+
+type Action = come_or_leave | go(seed: u64) | look | play(Phrase)
+
+// Takes one action on both floats, which have to refuse it alike or tell everyone the same.
+fn compare(edit parade: Parade, edit model: Model, drummer: DrummerId, action: Action) {
+  is_aboard = model.crew.has(drummer)
+  if not is_aboard and action is not :come_or_leave { return }
+
+  var refusal: Refusal? = none, expected_refusal: Refusal? = none
+  letters = match action {
+    :come_or_leave => if is_aboard { parade.leave(drummer) } else { parade.join(drummer) }
+    :go(seed) => parade.go(seed)
+    :look => parade.look(drummer)
+    :play(phrase) => parade.play(drummer, phrase)
+  } catch e {
+    refusal = e
+    []
+  }
+
+  match action {
+    :come_or_leave => if is_aboard { model.leave(drummer) } else { model.join(drummer) }
+    :go(_) => model.go(() => parade.peek())
+    :look => model.look(drummer)
+    :play(phrase) => model.play(drummer, phrase)
+  } catch e {
+    expected_refusal = e
+  }
+
+  expect refusal == expected_refusal
+  expect parade.crew == model.crew and parade.progress == model.progress
+  for id in 0..6 {
+    sent = letters.filter(letter => letter.to == DrummerId(id)).map(letter => letter.notice)
+    expect sent == model.take_unread(DrummerId(id))
+  }
+}
+
+test "a float tells each drummer just what the model does" (
+  size: CrewSize,
+  actions: List<(Drummer, Action)>,
+) {
+  var parade = Parade.new(), model = Model.new()
+  for id in 0..size {
+    compare(edit parade, edit model, DrummerId(id), :come_or_leave)
+  }
+
+  for (id, action) in actions { compare(edit parade, edit model, DrummerId(id), action) }
+}
+
+// Generated lists seldom get past the first corner, so here most steps move the parade on.
+test "a float agrees with the model over many parades, as drummers come and go" {
+  var rng = random.new(each(0..4)), parade = Parade.new(), model = Model.new(), shrines = 0
+  for _ in 0..1500 {
+    anyone = DrummerId(rng.below(6))
+    phrase = Phrase { strokes: List.filled_by(rng.between(1, 4), _ => Stroke.all[rng.below(3)]) }
+    (drummer, action) = match rng.below(20) {
+      0 => (anyone, Action.come_or_leave)
+      1..=4 if not model.crew.has(anyone) and model.crew.size < 3 => (anyone, Action.come_or_leave)
+      1..=3 => (anyone, Action.look)
+      4..=8 => (anyone, Action.go(rng.next()))
+      9..=10 => (anyone, Action.play(phrase))
+      else => (model.whose_turn() else anyone, Action.play(phrase))
+    }
+
+    corner = model.progress.corner
+    compare(edit parade, edit model, drummer, action)
+    if corner == 7 and model.progress.corner == 8 { shrines += 1 }
+  }
+
+  expect shrines >= 5
 }

@@ -1,0 +1,165 @@
+// A slow, plain float, written from README.md and NOTES.md, for tests to compare the real one with.
+// It shares the game's types but none of its code, and it's told what was dealt.
+import ./parade { DrummerId, Notice, Refusal }
+import ./phrase { Phrase }
+import ./place { Place }
+import ./route { Progress }
+import ./street { Clue, Street, Topic }
+import ./stretch { Outcome, Part, Play, View }
+
+const places: List<Place> = [:crane, :carp, :fox, :hare, :turtle]
+
+pub data Deal { street: Street, topics: List<Topic> }
+
+pub type Model {
+  pub readonly crew: List<DrummerId> = [],
+  pub readonly progress: Progress = Progress { corner: 0, lanterns: 40 },
+  street: Street? = none,  // This is none while the float rests.
+  parts: List<Part> = [],
+  plays: List<Play> = [],
+  unread: Map<DrummerId, List<Notice>> = Map(),
+}
+
+pub fn Model.new() -> Model { Model {} }
+
+pub fn Model.take_unread(edit self, drummer: DrummerId) -> List<Notice> {
+  @unread.swap_remove(drummer) else []
+}
+
+pub fn Model.join(edit self, drummer: DrummerId) {
+  if @crew.size == 5 { fail Refusal.float_is_full }
+  @tell_crew(:joined(places[@crew.size]))
+  if @street is none { @tell_crew(:resting(@crew.size + 1, @progress)) }
+  @crew.push(drummer)
+  @look(drummer)
+}
+
+pub fn Model.leave(edit self, drummer: DrummerId) {
+  place = @place_of(drummer)
+  last = @crew.pop() else panic("they're aboard")
+  if last != drummer { @crew[Int(place)] = last }
+  @tell_crew(:left(place))
+  if last != drummer {
+    @tell_crew(:moved(places[@crew.size], place))
+    @tell(last, :seated(place))
+  }
+
+  if @street is not none and Int(place) < @parts.size {
+    @street = none
+    @tell_crew(:halted)
+  }
+
+  if @street is none { @tell_crew(:resting(@crew.size, @progress)) }
+}
+
+pub fn Model.look(edit self, drummer: DrummerId) {
+  @tell(drummer, :seated(@place_of(drummer)))
+  if @street is none { return @tell(drummer, :resting(@crew.size, @progress)) }
+  @brief(drummer)
+  var heard = List<Play>()
+  for play in copy @plays {
+    heard.push(play)
+    @tell(drummer, :played(heard))
+  }
+
+  @prompt(drummer)
+}
+
+pub fn Model.go(edit self, deal: fn() -> Deal) {
+  if @street is not none { fail Refusal.already_moving }
+  if @crew.size < 3 { fail Refusal.too_few }
+  if @progress.corner == 8 { @progress = Progress { corner: 0, lanterns: 40 } }
+
+  dealt = deal()
+  @street = dealt.street
+  @plays = []
+  @parts = List.filled_by(@crew.size, at => Part {
+    place: places[(@progress.corner + at) % @crew.size],
+    topic: dealt.topics[at],
+  })
+
+  for drummer in copy @crew {
+    @brief(drummer)
+    @prompt(drummer)
+  }
+}
+
+pub fn Model.play(edit self, drummer: DrummerId, phrase: Phrase) {
+  street = @street else fail Refusal.not_moving
+  if @whose_turn() != drummer { fail Refusal.out_of_turn }
+  @plays.push(Play { place: @place_of(drummer), phrase })
+  @tell_crew(:played(@plays))
+  if @plays.size < @parts.size {
+    for each in copy @crew { @prompt(each) }
+    return
+  }
+
+  lean = lean_of(street, @plays)
+  before = @progress
+  lost = min(max(lean.abs() - 1, 0), before.lanterns)
+  @progress = Progress { corner: before.corner + 1, lanterns: before.lanterns - lost }
+  @street = none
+  @tell_crew(:turned(Outcome { street, parts: @parts, plays: @plays, lean }, before, @progress))
+  @tell_crew(:resting(@crew.size, @progress))
+}
+
+pub fn Model.whose_turn(self) -> DrummerId? {
+  if @street is none { none } else { @crew[Int(@parts[@plays.size].place)] }
+}
+
+fn lean_of(street: Street, plays: [Play]) -> Int {
+  swing = [1, 3, 5][Int(street.slope)]
+  var lean = street.tilt + if street.turn is :left { swing } else { -swing }
+  for shove in [street.wind, street.crowd] {
+    if shove is some(side) {
+      lean += if side is :left { -2 } else { 2 }
+    }
+  }
+
+  for play in plays {
+    for stroke in play.phrase.strokes {
+      weight = if stroke is :ka { 1 } else if stroke is :doko { 2 } else { 3 }
+      lean += if play.place is :carp | :hare { weight } else { -weight }
+    }
+  }
+
+  lean
+}
+
+fn Model.view(self, drummer: DrummerId) -> View? {
+  street = try @street
+  part = try @parts.first_where(part => part.place == @place_of(drummer))
+  clues: List<Clue> = [
+    :slope(street.slope),
+    :turn(street.turn),
+    :tilt(street.tilt),
+    :wind(street.wind),
+    :crowd(street.crowd),
+  ]
+  View { place: part.place, clue: clues[Int(part.topic)], parts: @parts, plays: @plays }
+}
+
+fn Model.brief(edit self, drummer: DrummerId) {
+  @tell(drummer, :set_off(@progress, @parts))
+  @tell(drummer, if @view(drummer) is some(view) { :told(view) } else { :watching })
+}
+
+fn Model.prompt(edit self, drummer: DrummerId) {
+  if @whose_turn() == drummer {
+    @tell(drummer, :your_turn(@view(drummer) else panic("it's their turn")))
+  } else {
+    @tell(drummer, :waiting_for(@parts[@plays.size].place))
+  }
+}
+
+fn Model.place_of(self, drummer: DrummerId) -> Place {
+  places[@crew.find(drummer) else panic("they're aboard")]
+}
+
+fn Model.tell(edit self, drummer: DrummerId, take notice: Notice) {
+  @unread.get_or_insert(drummer, []).push(notice)
+}
+
+fn Model.tell_crew(edit self, notice: Notice) {
+  for drummer in copy @crew { @tell(drummer, notice) }
+}
