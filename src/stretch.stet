@@ -19,8 +19,30 @@ pub type Stretch { street: Street, pub readonly parts: List<Part>, pub readonly 
   // Each drummer plays once, in turn.
   claim @plays.size <= @parts.size
   claim every at, play in @plays { play.place == @parts[at].place }
+  claim is_fair(@street, @parts)
+
+// Each of the first three to five places has one part, and a topic that nobody else has. Nothing
+// pushes the tower that nobody is told about.
+pub spec fn is_fair(street: Street, parts: [Part]) -> Bool {
+  3 <= parts.size <= 5
+    and parts.all_distinct(part => part.place)
+    and parts.all_distinct(part => part.topic)
+    and (every place: Place {
+      parts.any(part => part.place == place) == (Int(place) < parts.size)
+    })
+    and (every topic: Topic {
+      parts.any(part => part.topic == topic) == (Int(topic) < parts.size)
+    })
+    and (parts.size >= 4 or street.wind is none)
+    and (parts.size == 5 or street.crowd is none)
+}
+
+// Claims in other modules can speak of the street, though their code can't read it.
+pub spec fn Stretch.hidden_street(self) -> Street { @street }
 
 pub fn Stretch.new(street: Street, take parts: List<Part>) -> Stretch {
+  proved require is_fair(street, parts)
+
   Stretch { street, parts, plays: [] }
 }
 
@@ -30,6 +52,9 @@ pub fn order_of_play(size: CrewSize, corner: Size) -> List<Place> {
 }
 
 pub fn deal(size: CrewSize, corner: Size, edit rng: Rng) -> Stretch {
+  claim result.parts.size == size and result.plays.is_empty()
+  claim every at, part in result.parts { Int(part.place) == (corner + at) % size }
+
   var topics = street.topics(size)
   rng.shuffle(edit topics)
   order = order_of_play(size, corner)
@@ -42,8 +67,28 @@ pub data View { place: Place, clue: Clue, parts: List<Part>, plays: List<Play> }
 
 // Returns none for a place that has no part in this stretch.
 pub fn Stretch.view(self, place: Place) -> View? {
+  claim (result is not none) == (Int(place) < @parts.size)
+  claim if result is some(view) { @is_view_of(place, view) }
+
   part = try @parts.first_where(part => part.place == place)
   View { place, clue: @street.clue(part.topic), parts: @parts, plays: @plays }
+}
+
+// A view has all that's public, and the truth about its drummer's own topic.
+pub spec fn Stretch.is_view_of(self, place: Place, view: View) -> Bool {
+  view.place == place and view.parts == @parts and view.plays == @plays and any part in @parts {
+    part.place == place and is_true_of(@street, part.topic, view.clue)
+  }
+}
+
+spec fn is_true_of(street: Street, topic: Topic, clue: Clue) -> Bool {
+  match clue {
+    :slope(slope) => topic is :slope and slope == street.slope
+    :turn(side) => topic is :turn and side == street.turn
+    :tilt(tilt) => topic is :tilt and tilt == street.tilt
+    :wind(side) => topic is :wind and side == street.wind
+    :crowd(side) => topic is :crowd and side == street.crowd
+  }
 }
 
 // Two streets look the same to a drummer whose own clue is the same.
