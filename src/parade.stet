@@ -3,11 +3,13 @@
 // The float rests before each stretch, until a drummer says go. Each change returns the letters
 // that tell the crew about it. A Notice holds no text, so nothing that's typed can reach the
 // others.
+part secrecy
+
 import random
 import ./phrase { Phrase }
 import ./place { Place, max_crew, min_crew }
 import ./route { Progress }
-import ./stretch { Outcome, Part, Play, Stretch, View, lean_by_the_rules }
+import ./stretch { Outcome, Part, Play, Stretch, View, agree_on, lean_by_the_rules }
 
 pub type DrummerId = distinct Int
 
@@ -53,23 +55,6 @@ pub type Parade {
       or (old @progress.corner == 8 and @progress == Progress { corner: 0, lanterns: 40 })
   }
 
-spec fn Parade.is_at_last_phrase(self) -> Bool {
-  @stretch is some(stretch) and stretch.plays.size + 1 == stretch.parts.size
-}
-
-spec fn Parade.is_turn_of(self, drummer: DrummerId) -> Bool {
-  @stretch is some(stretch) and @crew[Int(stretch.parts[stretch.plays.size].place)] == drummer
-}
-
-// The phrases of a stretch, once the drummer whose turn it is has played `phrase`.
-spec fn plays_with(stretch: Stretch, phrase: Phrase) -> [Play] {
-  next = stretch.parts.get(stretch.plays.size) else return stretch.plays
-  stretch.plays + [Play { place: next.place, phrase }]
-}
-
-// Each step of lean beyond 1 costs a lantern, while there are any.
-spec fn lanterns_left(lanterns: Int, lean: Int) -> Int { max(lanterns - max(lean.abs() - 1, 0), 0) }
-
 pub fn Parade.new() -> Parade {
   claim result.crew.is_empty() and result.progress == Progress { corner: 0, lanterns: 40 }
 
@@ -103,6 +88,13 @@ pub fn Parade.leave(edit self, drummer: DrummerId) -> List<Letter> {
     @crew.has(other) == ((old @crew).has(other) and other != drummer)
   }
 
+  // Only the loss of someone who has a part halts the float.
+  claim if old @stretch is some(was) and not (old @crew)[..was.parts.size].has(drummer) {
+    @stretch == was
+  } else {
+    @stretch is none
+  }
+
   place = @place_of(drummer)
   halts = @stretch is some(stretch) and stretch.view(place) is not none
   if halts { @stretch = none }
@@ -121,11 +113,14 @@ pub fn Parade.leave(edit self, drummer: DrummerId) -> List<Letter> {
 
 // Tells a drummer how things stand, as far as they may know.
 pub fn Parade.look(self, drummer: DrummerId) -> List<Letter> {
+  claim every letter in result { letter.to == drummer }
+  claim if @crew.find(drummer) is some(at) { @is_account(Place.all[at], result) }
+
   place = @place_of(drummer)
   var notices: List<Notice> = [:seated(place)]
   if @stretch is some(stretch) {
     notices += [:set_off(@progress, stretch.parts), briefing(stretch, place)]
-    for count in 1..=stretch.plays.size { notices.push(:played(copy stretch.plays[..count])) }
+    notices += List.filled_by(stretch.plays.size, at => Notice.played(copy stretch.plays[..at + 1]))
     notices.push(prompt(stretch, place))
   } else {
     notices.push(:resting(@crew.size, @progress))
@@ -142,17 +137,23 @@ pub fn Parade.go(edit self, seed: u64) -> List<Letter> fails Refusal {
   claim succeeds == (old @stretch is none and @crew.size >= 3)
   claim @crew == old @crew
   claim if fails { self == old self }
-  claim if succeeds {
-    @progress
-      == if old @progress.corner == 8 {
-        Progress { corner: 0, lanterns: 40 }
-      } else {
-        old @progress
-      }
+  claim if succeeds and old @progress.corner == 8 {
+    @progress.corner == 0 and @progress.lanterns == 40
+  } else {
+    @progress == old @progress
   }
 
   claim if succeeds {
     @stretch is some(dealt) and dealt.parts.size == @crew.size and dealt.plays.is_empty()
+  }
+
+  // Everyone is told the order of play, then their own clue, and then whose turn it is.
+  claim if succeeds and @stretch is some(dealt) {
+    size = @crew.size
+    result.size == 3 * size
+      and @is_round(result[..size], _ => :set_off(@progress, dealt.parts))
+      and @is_round(result[size..2 * size], place => briefing(dealt, place))
+      and @is_round(result[2 * size..], place => prompt(dealt, place))
   }
 
   if @stretch is not none { fail Refusal.already_moving }
@@ -191,6 +192,26 @@ pub fn Parade.play(edit self, drummer: DrummerId, take phrase: Phrase) -> List<L
     }
   }
 
+  // Everyone hears the phrase. Then they're told whose turn it is, or all shown the same corner.
+  claim if succeeds and old @stretch is some(was) {
+    plays = plays_with(was, old phrase)
+    size = @crew.size
+    if @stretch is some(now) {
+      result.size == 2 * size
+        and @is_round(result[..size], _ => :played(now.plays))
+        and @is_round(result[size..], place => prompt(now, place))
+    } else {
+      result.size == 3 * size
+        and result[0].notice is :played(heard)
+        and heard == plays
+        and result[size].notice is :turned(outcome, _, _)
+        and reveals(outcome, was, plays)
+        and @is_round(result[..size], _ => :played(heard))
+        and @is_round(result[size..2 * size], _ => :turned(outcome, old @progress, @progress))
+        and @is_round(result[2 * size..], _ => :resting(size, @progress))
+    }
+  }
+
   var stretch = @stretch else fail Refusal.not_moving
   stretch.play(@place_of(drummer), phrase) catch _ { fail Refusal.out_of_turn }
   heard = @tell_all(:played(stretch.plays))
@@ -208,10 +229,25 @@ pub fn Parade.play(edit self, drummer: DrummerId, take phrase: Phrase) -> List<L
 }
 
 fn briefing(stretch: Stretch, place: Place) -> Notice {
+  claim if Int(place) < stretch.parts.size {
+    result is :told(view) and stretch.is_view_of(place, view)
+  } else {
+    result is :watching
+  }
+
   if stretch.view(place) is some(view) { :told(view) } else { :watching }
 }
 
 fn prompt(stretch: Stretch, place: Place) -> Notice {
+  proved require stretch.plays.size < stretch.parts.size
+  claim if stretch.parts.get(stretch.plays.size) is some(next) {
+    if next.place == place {
+      result is :your_turn(view) and stretch.is_view_of(place, view)
+    } else {
+      result == :waiting_for(next.place)
+    }
+  }
+
   next = stretch.next_to_play() else panic("a float rests once everyone has played")
   if next == place and stretch.view(place) is some(view) {
     :your_turn(view)
@@ -224,4 +260,55 @@ fn Parade.tell_all(self, notice: Notice) -> List<Letter> { @tell_each(_ => notic
 
 fn Parade.tell_each(self, notice_for: fn(Place) -> Notice) -> List<Letter> {
   List.filled_by(@crew.size, at => Letter { to: @crew[at], notice: notice_for(Place.all[at]) })
+}
+
+// The rest of this file defines the terms that the claims use. None of it runs.
+
+spec fn Parade.is_at_last_phrase(self) -> Bool {
+  @stretch is some(stretch) and stretch.plays.size + 1 == stretch.parts.size
+}
+
+spec fn Parade.is_turn_of(self, drummer: DrummerId) -> Bool {
+  @stretch is some(stretch) and @crew[Int(stretch.parts[stretch.plays.size].place)] == drummer
+}
+
+// The phrases of a stretch, once the drummer whose turn it is has played `phrase`.
+spec fn plays_with(stretch: Stretch, phrase: Phrase) -> [Play] {
+  next = stretch.parts.get(stretch.plays.size) else return stretch.plays
+  stretch.plays + [Play { place: next.place, phrase }]
+}
+
+// Each step of lean beyond 1 costs a lantern, while there are any.
+spec fn lanterns_left(lanterns: Int, lean: Int) -> Int { max(lanterns - max(lean.abs() - 1, 0), 0) }
+
+// On a moving float, an account has the drummer's own clue and every phrase so far.
+spec fn Parade.is_account(self, place: Place, letters: [Letter]) -> Bool {
+  if @stretch is some(stretch) {
+    letters.size == stretch.plays.size + 4
+      and letters[0].notice == :seated(place)
+      and letters[1].notice == :set_off(@progress, stretch.parts)
+      and letters[2].notice == briefing(stretch, place)
+      and (every at in 3..letters.size - 1 {
+        letters[at].notice is :played(plays) and plays == stretch.plays[..at - 2]
+      })
+      and letters[letters.size - 1].notice == prompt(stretch, place)
+  } else {
+    letters.size == 2
+      and letters[0].notice == :seated(place)
+      and letters[1].notice == :resting(@crew.size, @progress)
+  }
+}
+
+// One letter for each of the crew, in the order of their places.
+spec fn Parade.is_round(self, letters: [Letter], notice_for: fn(Place) -> Notice) -> Bool {
+  letters.size == @crew.size and every at, letter in letters {
+    letter.to == @crew[at] and letter.notice == notice_for(Place.all[at])
+  }
+}
+
+spec fn reveals(outcome: Outcome, stretch: Stretch, plays: [Play]) -> Bool {
+  outcome.street == stretch.hidden_street()
+    and outcome.parts == stretch.parts
+    and outcome.plays == plays
+    and outcome.lean == lean_by_the_rules(outcome.street, plays)
 }
