@@ -192,6 +192,48 @@ test "a new float doesn't start on the street that the last one of its name did"
   }))
 }
 
+// Plays a new float up to its last phrase, with a watcher, some refusals and a look by everyone.
+// Returns all that each of the four was sent.
+fn transcripts_before_the_corner() -> List<Text> {
+  gather(3)
+  _ = receive("Hare")
+  var heard = List.filled(4, Text(""))
+  for (at, lines) in [
+    (0, "go\n"),
+    (2, "don\ngo\n"),
+    (0, "don ka\n"),
+    (3, "join heron\nka\n"),
+    (1, "doko\n"),
+  ] {
+    heard[at].add(send(players[at], lines))
+    for other in 0..4 { heard[other].add(receive(players[other])) }
+  }
+
+  for at in 0..4 { heard[at].add(send(players[at], "look\n")) }
+  for player in players[..4] { close(player) }
+  heard
+}
+
+test "before the corner, what a player is sent depends on no clue but their own" with scenarios {
+  with_server(() => {
+    var first_seen = Map<(Int, Text), Text>(), repeats = 0
+    for _ in 0..30 {
+      for at, heard in transcripts_before_the_corner() {
+        clues = Set.of(heard.lines().filter(line => line.starts_with("Only you know")))
+        expect clues.size == if at == 3 { 0 } else { 1 }
+
+        entitled_to = heard.lines().filter(line => line.contains(" knows ") or clues.has(line))
+        key = (at, entitled_to.join("\n"))
+        if first_seen.has(key) { repeats += 1 }
+        expect first_seen.get_or_insert(key, heard) == heard
+      }
+    }
+
+    // The watcher can only tell 6 deals apart, and each drummer 20.
+    expect repeats >= 4 * 30 - 6 - 3 * 20
+  })
+}
+
 test "a dropped connection halts the float until its player is back" with scenarios {
   with_server(() => {
     gather(3)

@@ -1,3 +1,5 @@
+import ./route { Progress }
+
 test "floats are kept apart" {
   var town = Town {}, tx = Tx.for_test()
   first = town.join(edit tx, "heron")
@@ -30,4 +32,90 @@ test "a drummer who never reads is cut off" {
   outbox = town.take_outbox(seat.drummer)
   expect outbox.is_last and outbox.text.ends_with("You fell too far behind the parade.\n")
   expect outbox.text.size <= max_outbox_size + 36
+}
+
+type Name = heron | moon
+type Player = Int where 0 <= it < 8
+type Step = come_or_leave(Name) | go(seed: u64) | look | play(Phrase)
+
+// Parade's own claims and tests say what its letters should be. This follows them to the outboxes.
+test "an outbox has its drummer's letters, in order, and nobody else's" (
+  steps: List<(Player, Step)>,
+) {
+  var town = Town {}, tx = Tx.for_test()
+  var parades = Map<Text, Parade>(), seats = Map<Player, Seat>(), owed = Map<DrummerId, Text>()
+  var opening = List<(Player, Step)>()
+  for player in 0..6 { opening.push((player, :come_or_leave(Name.all[player % 2]))) }
+  opening += [(0, :go(1)), (1, :go(2)), (0, :play(Phrase { strokes: [:don] }))]
+
+  for (player, step) in opening + steps {
+    var letters = List<Letter>()
+    if seats.get(player) is some(seat) {
+      edit parade = parades.get_or_insert(seat.float, Parade.new())
+      match step {
+        :come_or_leave(_) => {
+          town.leave(edit tx, seat)
+          letters = parade.leave(seat.drummer)
+          if parade.crew.is_empty() { parade = Parade.new() }
+          seats.swap_remove(player)
+        }
+        :go(seed) => {
+          town.go(edit tx, seat, seed) catch _ {}
+          letters = parade.go(seed) catch _ { [] }
+        }
+        :look => {
+          town.look(edit tx, seat)
+          letters = parade.look(seat.drummer)
+        }
+        :play(phrase) => {
+          town.play(edit tx, seat, phrase) catch _ {}
+          letters = parade.play(seat.drummer, phrase) catch _ { [] }
+        }
+      }
+    } else if step is :come_or_leave(name) {
+      edit parade = parades.get_or_insert(name.name, Parade.new())
+      if parade.crew.size == 5 {
+        expect town.join(edit tx, name.name) fails :float_is_full
+      } else {
+        seat = town.join(edit tx, name.name)
+        letters = parade.join(seat.drummer)
+        seats[player] = seat
+      }
+    }
+
+    // Only the player who acted reads, so the others' letters pile up.
+    for letter in letters {
+      owed.get_or_insert(letter.to, "").add(narration.text(letter.notice))
+    }
+
+    for _, seat in seats {
+      expect town.outboxes.at(seat.drummer).text == (owed.get(seat.drummer) else "")
+    }
+
+    if seats.get(player) is some(seat) {
+      expect town.take_outbox(seat.drummer)
+        == Outbox { text: owed.swap_remove(seat.drummer) else "" }
+    }
+  }
+}
+
+test "a float keeps its lanterns while anyone is aboard, and starts afresh after that" {
+  var town = Town {}, tx = Tx.for_test()
+  seats = List.filled_by(3, _ => town.join(edit tx, "heron"))
+  town.go(edit tx, seats[0], 1)
+  for at, seat in seats {
+    town.play(edit tx, seat, Phrase {
+      strokes: if at == 1 { [:ka] } else { [:don, :don, :don, :don] },
+    })
+  }
+
+  spilled = town.floats.at("heron").progress
+  expect spilled.corner == 1 and spilled.lanterns < 40
+  latecomer = town.join(edit tx, "heron")
+  for seat in seats { town.leave(edit tx, seat) }
+  expect town.floats.at("heron").progress == spilled
+
+  town.leave(edit tx, latecomer)
+  _ = town.join(edit tx, "heron")
+  expect town.floats.at("heron").progress == Progress { corner: 0, lanterns: 40 }
 }
