@@ -31,5 +31,5 @@
   street for it. Whenever someone leaves, the drummer in the last place moves into the gap.
 - With no lanterns left, the parade still goes on. After the shrine, `go` starts another with all 40.
 - A float is forgotten when its last drummer leaves.
-- There's no clock on a turn. A player is disconnected after an hour without typing, or once 64 KB of
-  their crew's output is waiting for them.
+- There's no clock on a turn. A player is disconnected after an hour without typing, once 64 KB of
+  their crew's output is waiting for them, or if their connection takes none of it for a minute.

@@ -257,6 +257,87 @@ test "a player can think for most of an hour" with scenarios {
   })
 }
 
+test "hearing the crew doesn't count as typing" with scenarios {
+  with_server(() => {
+    gather(3)
+    wait(59m)
+    for player in ["Crane", "Fox"] { _ = send(player, "look\n") }
+    _ = send("Crane", "go\n")
+    wait(2m)
+    expect receive("Carp").ends_with("You've been quiet for an hour, and are helped down.\n")
+    expect receive("Crane").starts_with("Carp has climbed down.\n")
+  })
+}
+
+test "a line can have 256 bytes and no more, aboard or not" with scenarios {
+  with_server(() => {
+    too_long = "That line is too long. Nobody heard it.\n"
+    gather(2)
+    _ = receive("Fox")
+    expect send("Fox", "{"join heron".pad_end(257)}\n") == too_long
+    expect send("Fox", "{"join heron".pad_end(256)}\r\n").starts_with("You are Fox")
+
+    _ = send("Crane", "go\n")
+    catch_up(3)
+    expect send("Crane", "{"ka".pad_start(257)}\n") == too_long
+    expect send("Crane", "{"don".pad_start(256)}\n").starts_with("Crane: DON ")
+  })
+}
+
+test "a float's name reaches nobody, however it's typed" with scenarios {
+  with_server(() => {
+    gather(2)
+    _ = receive("Fox")
+    aboard = "> 3 aboard. Anyone can type go to start down Ropemakers' Row.\n"
+    expect send("Fox", "JOIN   hErOn \n") == "You are Fox, at the back left of the float.\n{aboard}"
+    expect receive("Crane") == "Fox climbs up to the back left.\n{aboard}"
+  })
+}
+
+test "quit closes the connection and frees the place" with scenarios {
+  with_server(() => {
+    _ = receive("passer-by")
+    expect write_bytes("passer-by", "quit\n", 1s).is_closed()
+
+    gather(3)
+    expect write_bytes("Fox", "quit left\nquit\n", 1s).is_closed()
+    expect receive("Crane") == "Fox has climbed down.\nWaiting for 1 more to join this float.\n"
+  })
+}
+
+// Each visit sends the crew about 180 bytes, and takes a tenth of a second. Fox reads none of it,
+// and the network holds 64 KB.
+fn visit_while_fox_ignores_it(dozens: Int) {
+  for _ in 0..dozens {
+    for _ in 0..12 {
+      expect send("Hare", "join heron\n").contains("You are Hare")
+      close("Hare")
+    }
+
+    for player in ["Crane", "Carp"] { expect receive(player).count("Hare has climbed down") == 12 }
+  }
+}
+
+test "a drummer who falls 64 KB behind holds nobody up, and is told why they're cut off"
+    with scenarios {
+  with_server(() => {
+    gather(3)
+    visit_while_fox_ignores_it(62)
+    last = write_bytes("Fox", "", 1s)
+    expect last.bytes().ends_with("You fell too far behind the parade.\n") and last.is_closed()
+    expect receive("Crane").starts_with("Fox has climbed down.\n")
+  })
+}
+
+test "a drummer who takes no output for a minute loses their place" with scenarios {
+  with_server(() => {
+    gather(3)
+    visit_while_fox_ignores_it(35)
+    wait(1m)
+    expect receive("Crane").starts_with("Fox has climbed down.\n")
+  })
+}
+
 // With `only: []` there are no faults, and just the order of the server's tasks changes.
 test "six who join at once fill five different places" with scenarios {
   with_server(() => {
