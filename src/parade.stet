@@ -147,6 +147,10 @@ pub fn Parade.go(edit self, seed: u64) -> List<Letter> fails Refusal {
     @stretch is some(dealt) and dealt.parts.size == @crew.size and dealt.plays.is_empty()
   }
 
+  // The whole seed goes into the deal.
+  claim before random.new(used) { used == seed }
+  claim if succeeds { random.new returned _ }
+
   // Everyone is told the order of play, then their own clue, and then whose turn it is.
   claim if succeeds and @stretch is some(dealt) {
     size = @crew.size

@@ -67,6 +67,11 @@ fn ride(edit connection: Connection, seat: Seat) {
 
 // Returns what to tell this player, apart from the letters that the command puts in the outboxes.
 fn obey(typed: Command, seat: Seat) -> Text {
+  // Nobody can work a street out from the time, or from anything else that they know.
+  claim before town.Town.go(_, _, _, seed) {
+    last Random.bytes(8) returned drawn and seed == drawn.load_le64(0)
+  }
+
   match typed {
     :go => {
       seed = Random.bytes(8).load_le64(0)
