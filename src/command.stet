@@ -19,8 +19,11 @@ pub fn parse(line: Str) -> Command fails BadPhrase {
 
 expect parse(" Join  Night Heron ") == :join("night heron")
 expect parse("join 祭") == :join("祭")
+expect parse("join the night herons of eel market 2") == :join("the night herons of eel market 2")
 expect parse("join") == :join("")
 expect parse("GO") == :go
+expect parse("Look") == :look
+expect parse("?") == :help
 expect parse(" \t") == :nothing
 expect parse("don ka") == :play(Phrase { strokes: [:don, :ka] })
 expect parse("go left") fails :unknown_syllable

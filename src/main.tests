@@ -45,6 +45,20 @@ test "three friends drum a stretch, and all see the same corner" with scenarios 
   })
 }
 
+test "look shows a player the stretch so far, just as they first saw it" with scenarios {
+  with_server(() => {
+    gather(3)
+    _ = send("Crane", "go\ndon ka\n")
+    _ = send("Carp", "doko\n")
+    seen = receive("Fox")
+      .replace("Crane lifts the sticks...\n", "")
+      .replace("Carp lifts the sticks...\n", "")
+    expect seen.contains("Crane: DON KA") and seen.contains("Carp: DOKO")
+    expect send("Fox", "look\n") == "You are Fox, at the back left of the float.\n{seen}"
+    expect send("Fox", "join moon\n") == "You're already on a float.\n"
+  })
+}
+
 test "a player needs a float to play, and a sixth has to find another" with scenarios {
   with_server(() => {
     gather(5)

@@ -42,6 +42,8 @@ test "every corner has the crowd's call, and the last has a verdict" {
   outcome = Outcome { street, parts: sample_parts(), plays: sample_plays(), lean }
   shown = text(:turned(outcome, before, before.after_corner(lean)))
   expect shown.contains(call)
+  expect shown.contains(cheers[corner]) == (lean == 0)
+    and shown.contains(gasps[corner]) == (lean != 0)
   expect shown.contains("You reach the shrine") == (corner == 7)
 }
 
@@ -122,3 +124,6 @@ test verdict {
   1  => "A brave flicker. The lantern maker sends you his warmest thanks."
   0  => "You arrive in the dark, still drumming. The cheer is the loudest of the night."
 }
+
+expect played(sample_plays())
+  == "Fox: KA  (1 left; drums so far: 3 right)\n  The crowd leans in to listen.\n"

@@ -32,6 +32,7 @@ test "a drummer who never reads is cut off" {
   outbox = town.take_outbox(seat.drummer)
   expect outbox.is_last and outbox.text.ends_with("You fell too far behind the parade.\n")
   expect outbox.text.size <= max_outbox_size + 36
+  expect 63 << 10 < outbox.text.size < 65 << 10
 }
 
 type Name = heron | moon
