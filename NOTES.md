@@ -11,12 +11,16 @@
   and settles anew as part of the next street.
 - **Can a float tip in the middle of a stretch?** No. The lean is judged at the corner, once the last
   drummer has had the chance to balance it.
+- **Do pauses, or coming and going, count as chat?** They're taken not to. A crew could signal by how
+  long a drummer waits, or by a spare connection that joins and leaves. A drummer can also dodge a spill
+  by leaving before the last phrase.
 
 ## Rules that must always hold
 1. The lean is exactly the street plus the strokes played, each toward its drummer's side.
 2. Every street can be survived, by drummers who know only their own clue and what they've heard.
 3. No one drummer is told enough to manage alone.
-4. Until the corner, only I see my clue. After it, everyone sees what everybody knew.
+4. Until the corner, only I see my clue. After it, everyone sees what everybody knew. No earlier
+   street or reveal gives a clue away.
 5. There is no chat: all that my crew gets from me is one phrase, in my turn.
 6. A spill costs lanterns and nothing else.
 

@@ -37,25 +37,48 @@ up to you. And the last drummer can only push one way, so leave them something t
 
 ## How sure it is
 
-Proved, for every street and phrase:
-- The lean worked out at a corner is exactly the sum above, and every phrase weighs at least 1.
-- A stretch takes phrases only in its order of play, and has no outcome to show until all have played.
-- A drummer's view of a stretch is the same, whatever the other clues are.
-- Nobody can manage alone: whatever your clue, any one choice of the whole crew's phrases spills on
+A float answers each move with *letters*: facts, such as a clue or a phrase, each addressed to one
+drummer. The proofs reach as far as those letters. Putting them into words and onto the right connection
+is only tested.
+
+Proved, for every street, phrase and order of moves:
+- **The lean** in a corner's letters is exactly the sum above, and every phrase weighs at least 1.
+- **A deal is fair.** Each drummer gets one turn and a topic of their own, and nothing pushes the tower
+  that nobody is told about. A phrase is taken if it's its drummer's turn, and otherwise changes nothing.
+- **Clues are true.** `go` sends each drummer their own, and `look` repeats it with every phrase so far.
+  The whole crew is sent each phrase, and then the same reveal of the real street.
+- **Clues are secret.** Until the last phrase, a drummer's letters and refusals are the same whatever
+  the other clues are, whoever joins, leaves, looks or plays. A watcher's depend on no clue. This takes
+  who is told about what as given, and says nothing about timing.
+- **Each deal is seeded** with 64 fresh bits from the system's random source.
+- **Nobody can manage alone.** Whatever your clue, any one choice of the whole crew's phrases spills on
   some street that fits it. The crew also spills on some street if nobody listens to anybody.
-- Scoring a corner takes the lanterns given above, and moves on one corner whatever the lean. No
-  phrase changes the crew, and three drummers can always start a resting float.
+- **A spill costs only lanterns.** A corner takes the number given above, and the float moves on with the
+  same crew whatever the lean. Nothing else changes a float's lanterns, until `go` starts a new parade
+  after the shrine. Three drummers can always start a resting float.
+
+These are about moves that finish. That none of them panics is only tested, and a panic would drop that
+move and its player's connection.
 
 Tested on all 171,180 possible deals: every street can be survived. One drum language does it, with
 each drummer using only their own clue and what they've heard. It's in src/language.tests (a spoiler).
 
-Only tested: that every street gets dealt, that each drummer gets one turn and a different clue, that
-each view goes to the right player, that the text and the picture match what was worked out, and that
-nothing but phrases reaches the crew. So are joining, leaving, races and slow clients. test/run.stet
-plays 40 full crews at once on the built server.
+Checked as the server runs: a phrase has one to four strokes, and nobody joins a float twice or acts on
+one that they aren't on.
+
+Only tested:
+- That a seed turns into an unpredictable deal: every street comes up, the topics are shuffled, and
+  with three drummers every street comes up with every shuffle. The exact odds aren't checked.
+- What the crew is told when someone joins or leaves. Every letter is compared with a plain model, in
+  src/model.tests.
+- That the town keeps each float apart, and each letter reaches its own player and nobody else.
+- That the text and the picture say what the letters do. Every clue is checked word for word.
+- That there's no chat. A letter can't hold text, and tests check that a refused line reaches nobody.
+- Reading commands, races, long lines, and silent or slow clients. test/run.stet plays 40 full crews at
+  once on the built server.
 
 ## The code
 
-In src/, `phrase`, `place`, `street`, `stretch`, `route` and `parade` are the rules, and `fairness` has
-proofs about them. `narration`, `recap`, `picture`, `words` and `help` write the text. `town` holds all
-the floats, `talk` and `command` serve a connection, and `main` starts the server.
+In src/, `phrase`, `place`, `street`, `stretch`, `route` and `parade` are the rules, and `fairness` and
+`secrecy` have proofs about them. `narration`, `recap`, `picture`, `words` and `help` write the text.
+`town` holds all the floats, `talk` and `command` serve a connection, and `main` starts the server.
