@@ -71,7 +71,8 @@ Only tested:
   with three drummers every street comes up with every shuffle. The exact odds aren't checked.
 - What the crew is told when someone joins or leaves. Every letter is compared with a plain model, in
   src/model.tests.
-- That the town keeps each float apart, and each letter reaches its own player and nobody else.
+- That the town keeps each float and its lanterns while anyone is aboard, and that each letter reaches
+  its own player and nobody else.
 - That the text and the picture say what the letters do. Every clue is checked word for word.
 - That there's no chat. A letter can't hold text, and tests check that a refused line reaches nobody.
 - Reading commands, races, long lines, and silent or slow clients. test/run.stet plays 40 full crews at

@@ -48,6 +48,8 @@ pub fn Town.leave(edit self, edit tx: Tx, seat: Seat) {
 }
 
 pub fn Town.go(edit self, edit tx: Tx, seat: Seat, seed: u64) {
+  claim before Parade.go(_, passed) { passed == seed }
+
   letters = @floats.at_to_edit(seat.float).go(seed)
   @deliver(edit tx, letters)
 }
