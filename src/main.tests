@@ -102,6 +102,20 @@ test "there is no chat: the crew hears nothing but a phrase in its turn" with sc
   })
 }
 
+test "a drummer can't signal to the crew by coming and going on a spare connection" with scenarios {
+  with_server(() => {
+    gather(3)
+    _ = send("Crane", "go\n")
+    catch_up(3)
+    for _ in 0..3 {
+      expect send("spare", "join heron\n").contains("You're watching")
+      close("spare")
+    }
+
+    expect receive("Fox") == ""
+  })
+}
+
 // This reads only what players are sent, and works from the rules in README.md.
 fn lean_from_clues(briefings: [Text]) -> Int {
   told = briefings
