@@ -71,6 +71,7 @@ pub fn Parade.join(edit self, drummer: DrummerId) -> List<Letter> fails Refusal 
   claim succeeds == ((old @crew).size < 5)
   claim @crew == if succeeds { old @crew + [drummer] } else { old @crew }
   claim @progress == old @progress and @stretch == old @stretch
+  claim if succeeds { @disturbs_no_drummer(result) }
 
   if @crew.size >= max_crew { fail Refusal.float_is_full }
   place = Place.all[@crew.size]
@@ -84,6 +85,7 @@ pub fn Parade.join(edit self, drummer: DrummerId) -> List<Letter> fails Refusal 
 // is dropped, and a new street is dealt for it, so nobody learns two clues by changing places.
 pub fn Parade.leave(edit self, drummer: DrummerId) -> List<Letter> {
   claim @progress == old @progress
+  claim @disturbs_no_drummer(result)
   claim every other: DrummerId {
     @crew.has(other) == ((old @crew).has(other) and other != drummer)
   }
@@ -274,6 +276,14 @@ spec fn Parade.is_at_last_phrase(self) -> Bool {
 
 spec fn Parade.is_turn_of(self, drummer: DrummerId) -> Bool {
   @stretch is some(stretch) and @crew[Int(stretch.parts[stretch.plays.size].place)] == drummer
+}
+
+// Anything that a drummer is sent before the corner could be used as a signal. So a move that plays
+// no phrase, and leaves the float moving, mustn't send a letter to anyone who has a part.
+spec fn Parade.disturbs_no_drummer(self, letters: [Letter]) -> Bool {
+  if @stretch is some(stretch) {
+    every letter in letters { not @crew[..stretch.parts.size].has(letter.to) }
+  }
 }
 
 // The phrases of a stretch, once the drummer whose turn it is has played `phrase`.
