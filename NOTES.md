@@ -11,9 +11,8 @@
   and settles anew as part of the next street.
 - **Can a float tip in the middle of a stretch?** No. The lean is judged at the corner, once the last
   drummer has had the chance to balance it.
-- **Do pauses, or coming and going, count as chat?** They're taken not to. A crew could signal by how
-  long a drummer waits, or by a spare connection that joins and leaves. A drummer can also dodge a spill
-  by leaving before the last phrase.
+- **Do pauses count as chat?** They're taken not to. A crew could signal by how long a drummer waits.
+  A drummer can also dodge a spill by leaving before the last phrase.
 
 ## Rules that must always hold
 1. The lean is exactly the street plus the strokes played, each toward its drummer's side.
@@ -30,7 +29,8 @@
 - The order of play moves on by one place at each corner. Who is told about what is shuffled, and
   everyone sees it.
 - A line that's out of turn, isn't a phrase or is over 256 bytes is refused, and only its sender knows.
-- Someone who joins a moving float watches, and drums from the next stretch. A sixth is turned away.
+- Someone who joins a moving float watches, and drums from the next stretch. The crew is only told of
+  them once it rests, and never if they've left by then. A sixth is turned away.
 - If a drummer leaves mid-stretch, the stretch is dropped unrevealed, at no cost, and `go` deals a new
   street for it. Whenever someone leaves, the drummer in the last place moves into the gap.
 - With no lanterns left, the parade still goes on. After the shrine, `go` starts another with all 40.

@@ -50,6 +50,8 @@ Proved, for every street, phrase and order of moves:
 - **Clues are secret.** Until the last phrase, a drummer's letters and refusals are the same whatever
   the other clues are, whoever joins, leaves, looks or plays. A watcher's depend on no clue. This takes
   who is told about what as given, and says nothing about timing.
+- **Coming and going can't carry a signal.** Someone who joins or leaves a moving float causes no letter
+  to its drummers, unless that halts the float and so drops the street.
 - **Each deal is seeded** with 64 fresh bits from the system's random source.
 - **Nobody can manage alone.** Whatever your clue, any one choice of the whole crew's phrases spills on
   some street that fits it. The crew also spills on some street if nobody listens to anybody.
@@ -74,7 +76,8 @@ Only tested:
 - That the town keeps each float and its lanterns while anyone is aboard, and that each letter reaches
   its own player and nobody else.
 - That the text and the picture say what the letters do. Every clue is checked word for word.
-- That there's no chat. A letter can't hold text, and tests check that a refused line reaches nobody.
+- That nothing typed can be used as chat. A letter can't hold text, and tests check that a refused line
+  reaches nobody.
 - Reading commands, races, long lines, and silent or slow clients. test/run.stet plays 40 full crews at
   once on the built server.
 

@@ -28,8 +28,11 @@ pub fn Model.take_unread(edit self, drummer: DrummerId) -> List<Notice> {
 
 pub fn Model.join(edit self, drummer: DrummerId) {
   if @crew.size == 5 { fail Refusal.float_is_full }
-  @tell_crew(:joined(places[@crew.size]))
-  if @street is none { @tell_crew(:resting(@crew.size + 1, @progress)) }
+  if @street is none {
+    @tell_crew(:joined(places[@crew.size]))
+    @tell_crew(:resting(@crew.size + 1, @progress))
+  }
+
   @crew.push(drummer)
   @look(drummer)
 }
@@ -38,18 +41,27 @@ pub fn Model.leave(edit self, drummer: DrummerId) {
   place = @place_of(drummer)
   last = @crew.pop() else panic("they're aboard")
   if last != drummer { @crew[Int(place)] = last }
+  if @street is not none and Int(place) >= @parts.size {
+    if last != drummer { @tell(last, :seated(place)) }
+    return
+  }
+
+  if @street is not none {
+    for at in @parts.size..=@crew.size { @tell_crew(:joined(places[at])) }
+  }
+
   @tell_crew(:left(place))
   if last != drummer {
     @tell_crew(:moved(places[@crew.size], place))
     @tell(last, :seated(place))
   }
 
-  if @street is not none and Int(place) < @parts.size {
+  if @street is not none {
     @street = none
     @tell_crew(:halted)
   }
 
-  if @street is none { @tell_crew(:resting(@crew.size, @progress)) }
+  @tell_crew(:resting(@crew.size, @progress))
 }
 
 pub fn Model.look(edit self, drummer: DrummerId) {
@@ -100,6 +112,7 @@ pub fn Model.play(edit self, drummer: DrummerId, phrase: Phrase) {
   @progress = Progress { corner: before.corner + 1, lanterns: before.lanterns - lost }
   @street = none
   @tell_crew(:turned(Outcome { street, parts: @parts, plays: @plays, lean }, before, @progress))
+  for at in @parts.size..@crew.size { @tell_crew(:joined(places[at])) }
   @tell_crew(:resting(@crew.size, @progress))
 }
 

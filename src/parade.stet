@@ -65,7 +65,12 @@ fn Parade.place_of(self, drummer: DrummerId) -> Place {
   Place.all[@crew.find(drummer) else panic("only the crew can act on a float")]
 }
 
-// Someone who joins a moving float watches until the corner.
+// The places of those who joined after the float set off.
+fn Parade.watchers(self) -> List<Place> {
+  if @stretch is some(stretch) { copy Place.all[stretch.parts.size..@crew.size] } else { [] }
+}
+
+// Someone who joins a moving float watches, and isn't announced until it rests.
 pub fn Parade.join(edit self, drummer: DrummerId) -> List<Letter> fails Refusal {
   require not @crew.has(drummer)
   claim succeeds == ((old @crew).size < 5)
@@ -74,9 +79,12 @@ pub fn Parade.join(edit self, drummer: DrummerId) -> List<Letter> fails Refusal 
   claim if succeeds { @disturbs_no_drummer(result) }
 
   if @crew.size >= max_crew { fail Refusal.float_is_full }
-  place = Place.all[@crew.size]
-  var letters = @tell_all(:joined(place))
-  if @stretch is none { letters += @tell_all(:resting(@crew.size + 1, @progress)) }
+  var letters = List<Letter>()
+  if @stretch is none {
+    letters += @tell_all(:joined(Place.all[@crew.size]))
+    letters += @tell_all(:resting(@crew.size + 1, @progress))
+  }
+
   @crew.push(drummer)
   letters + @look(drummer)
 }
@@ -98,19 +106,22 @@ pub fn Parade.leave(edit self, drummer: DrummerId) -> List<Letter> {
   }
 
   place = @place_of(drummer)
+  watchers = @watchers()
   halts = @stretch is some(stretch) and stretch.view(place) is not none
   if halts { @stretch = none }
   _ = @crew.swap_remove(Int(place))
 
-  var letters = @tell_all(:left(place))
+  var reseated = List<Letter>()
+  if @crew.get(Int(place)) is some(to) { reseated.push(Letter { to, notice: :seated(place) }) }
+  if @stretch is not none { return reseated }  // A watcher leaves as quietly as they came.
+
+  var letters = @announce(watchers) + @tell_all(:left(place))
   if Int(place) < @crew.size {
-    letters += @tell_all(:moved(Place.all[@crew.size], place))
-    letters.push(Letter { to: @crew[Int(place)], notice: :seated(place) })
+    letters += @tell_all(:moved(Place.all[@crew.size], place)) + reseated
   }
 
   if halts { letters += @tell_all(:halted) }
-  if @stretch is none { letters += @tell_all(:resting(@crew.size, @progress)) }
-  letters
+  letters + @tell_all(:resting(@crew.size, @progress))
 }
 
 // Tells a drummer how things stand, as far as they may know.
@@ -198,7 +209,8 @@ pub fn Parade.play(edit self, drummer: DrummerId, take phrase: Phrase) -> List<L
     }
   }
 
-  // Everyone hears the phrase. Then they're told whose turn it is, or all shown the same corner.
+  // Everyone hears the phrase. Then they're told whose turn it is, or all shown the same corner and
+  // told of any watchers.
   claim if succeeds and old @stretch is some(was) {
     plays = plays_with(was, old phrase)
     size = @crew.size
@@ -207,14 +219,15 @@ pub fn Parade.play(edit self, drummer: DrummerId, take phrase: Phrase) -> List<L
         and @is_round(result[..size], _ => :played(now.plays))
         and @is_round(result[size..], place => prompt(now, place))
     } else {
-      result.size == 3 * size
+      result.size == (3 + size - was.parts.size) * size
         and result[0].notice is :played(heard)
         and heard == plays
         and result[size].notice is :turned(outcome, _, _)
         and reveals(outcome, was, plays)
         and @is_round(result[..size], _ => :played(heard))
         and @is_round(result[size..2 * size], _ => :turned(outcome, old @progress, @progress))
-        and @is_round(result[2 * size..], _ => :resting(size, @progress))
+        and (every letter in result[2 * size..result.size - size] { letter.notice is :joined(_) })
+        and @is_round(result[result.size - size..], _ => :resting(size, @progress))
     }
   }
 
@@ -227,10 +240,12 @@ pub fn Parade.play(edit self, drummer: DrummerId, take phrase: Phrase) -> List<L
   }
 
   before = @progress
+  watchers = @watchers()
   @progress = before.after_corner(outcome.lean)
   @stretch = none
   heard
     + @tell_all(:turned(outcome, before, @progress))
+    + @announce(watchers)
     + @tell_all(:resting(@crew.size, @progress))
 }
 
@@ -260,6 +275,10 @@ fn prompt(stretch: Stretch, place: Place) -> Notice {
   } else {
     :waiting_for(next)
   }
+}
+
+fn Parade.announce(self, watchers: [Place]) -> List<Letter> {
+  watchers.flat_map(place => @tell_all(:joined(place)))
 }
 
 fn Parade.tell_all(self, notice: Notice) -> List<Letter> { @tell_each(_ => notice) }

@@ -20,6 +20,10 @@ fn Parade.ride(edit self, choose: fn(View) -> Phrase, seed: u64 = 1) {
   }
 }
 
+fn notices_to(drummer: DrummerId, letters: [Letter]) -> List<Notice> {
+  letters.filter(letter => letter.to == drummer).map(letter => letter.notice)
+}
+
 test "a float takes three to five drummers" {
   var pair = crew_of(2), full = crew_of(5)
   expect pair.go(1) fails :too_few
@@ -64,7 +68,7 @@ test "a drummer who leaves halts the float, at no cost, and the last place fills
   var parade = crew_of(4)
   _ = parade.go(1)
   letters = parade.leave(DrummerId(1))
-  expect letters.filter(letter => letter.to == DrummerId(3)).map(letter => letter.notice)
+  expect notices_to(DrummerId(3), letters)
     == [:left(:carp), :moved(:hare, :carp), :seated(:carp), :halted, :resting(3, Progress {})]
   parade.ride(language.choose_phrase)
   expect parade.progress == Progress { corner: 1, lanterns: 40 }
@@ -74,8 +78,28 @@ test "a watcher who leaves doesn't halt the float" {
   var parade = crew_of(3)
   _ = parade.go(1)
   _ = parade.join(DrummerId(3))
-  expect parade.leave(DrummerId(3)).all(letter => letter.notice == :left(:hare))
+  expect parade.leave(DrummerId(3)) == []
   _ = parade.play(DrummerId(0), parse("ka"))
+}
+
+test "a watcher who moves up a place is told so, and nobody else is" {
+  var parade = crew_of(3)
+  _ = parade.go(1)
+  for id in 3..5 { _ = parade.join(DrummerId(id)) }
+  expect parade.leave(DrummerId(3)) == [Letter { to: DrummerId(4), notice: :seated(:hare) }]
+}
+
+test "the crew is told of a watcher once the float rests, at a corner or a halt" {
+  var parade = crew_of(3)
+  _ = parade.go(1)
+  _ = parade.join(DrummerId(3))
+  var halted = copy parade
+  expect notices_to(DrummerId(0), halted.leave(DrummerId(2)))
+    == [:joined(:hare), :left(:fox), :moved(:hare, :fox), :halted, :resting(3, Progress {})]
+
+  for id in 0..2 { _ = parade.play(DrummerId(id), parse("ka")) }
+  expect notices_to(DrummerId(0), parade.play(DrummerId(2), parse("ka")))
+    is [:played(_), :turned(_, _, _), :joined(:hare), :resting(4, _)]
 }
 
 test "look repeats a drummer's clue and every phrase so far, to that drummer alone" {
@@ -209,8 +233,7 @@ fn compare(edit parade: Parade, edit model: Model, drummer: DrummerId, action: A
   expect refusal == expected_refusal
   expect parade.crew == model.crew and parade.progress == model.progress
   for id in 0..6 {
-    sent = letters.filter(letter => letter.to == DrummerId(id)).map(letter => letter.notice)
-    expect sent == model.take_unread(DrummerId(id))
+    expect notices_to(DrummerId(id), letters) == model.take_unread(DrummerId(id))
   }
 }
 
