@@ -322,6 +322,17 @@ test "a float's name reaches nobody, however it's typed" with scenarios {
   })
 }
 
+test "strangers whose terminals don't send UTF-8 aren't put on one float" with scenarios {
+  with_server(() => {
+    for player in ["festival", "heron"] { _ = receive(player) }
+
+    // These are 祭 and 鷺 in Shift JIS.
+    _ = write_bytes("festival", concat(["join ", [0x8d, 0xd5], "\n"]), 1s)
+    _ = write_bytes("heron", concat(["join ", [0x8d, 0xeb], "\n"]), 1s)
+    expect receive("festival") == ""
+  })
+}
+
 test "quit closes the connection and frees the place" with scenarios {
   with_server(() => {
     _ = receive("passer-by")
