@@ -28,7 +28,8 @@
   shown, and its case doesn't matter.
 - The order of play moves on by one place at each corner. Who is told about what is shuffled, and
   everyone sees it.
-- A line that's out of turn, isn't a phrase or is over 256 bytes is refused, and only its sender knows.
+- A line that's out of turn, isn't a phrase, isn't UTF-8 or is over 256 bytes is refused, and only its
+  sender knows.
 - Someone who joins a moving float watches, and drums from the next stretch. The crew is only told of
   them once it rests, and never if they've left by then. A sixth is turned away.
 - If a drummer leaves mid-stretch, the stretch is dropped unrevealed, at no cost, and `go` deals a new

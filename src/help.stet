@@ -31,6 +31,9 @@ pub const rules: Text = """
 
   """
 
+pub const not_utf8: Text =
+  "That line isn't UTF-8, so nobody heard it. Try again in plain letters.\n"
+
 pub fn bad_phrase(problem: BadPhrase) -> Text {
   match problem {
     :unknown_syllable => "A drum can only say don, doko and ka. Nobody heard that. Try help.\n"

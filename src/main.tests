@@ -92,7 +92,8 @@ test "there is no chat: the crew hears nothing but a phrase in its turn" with sc
       expect receive("Carp") == ""
     }
 
-    expect write_bytes("Crane", [0xff, 0, 0x1b, '\n'], 1s).bytes().starts_with("A drum can only")
+    expect write_bytes("Crane", [0xff, 0, 0x1b, '\n'], 1s).bytes().starts_with("That line isn't")
+    expect write_bytes("Crane", [0, 0x1b, '\n'], 1s).bytes().starts_with("A drum can only")
     expect send("Fox", "don\n") == "It isn't your turn. Nobody heard that.\n"
     expect receive("Carp") == ""
 
@@ -328,8 +329,12 @@ test "strangers whose terminals don't send UTF-8 aren't put on one float" with s
 
     // These are 祭 and 鷺 in Shift JIS.
     _ = write_bytes("festival", concat(["join ", [0x8d, 0xd5], "\n"]), 1s)
-    _ = write_bytes("heron", concat(["join ", [0x8d, 0xeb], "\n"]), 1s)
+    reply = write_bytes("heron", concat(["join ", [0x8d, 0xeb], "\n"]), 1s).bytes().utf8_lossy()
     expect receive("festival") == ""
+
+    expect reply == "That line isn't UTF-8, so nobody heard it. Try again in plain letters.\n"
+    expect send("festival", "join 祭\n").starts_with("You are Crane")
+    expect send("heron", "join 鷺\n").starts_with("You are Crane")
   })
 }
 

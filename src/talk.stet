@@ -107,7 +107,13 @@ fn refuse_long_line(edit connection: Connection) -> List<u8> {
 
 // People make typos, so a bad line is explained, and the connection stays open.
 fn understand(edit connection: Connection, line: [u8]) -> Command {
-  command.parse(line.utf8_lossy()) catch problem {
+  // Replacing the bytes that can't be read would make different floats' names the same.
+  text = line.utf8() else {
+    connection.send(help.not_utf8)
+    return :nothing
+  }
+
+  command.parse(text) catch problem {
     connection.send(help.bad_phrase(problem))
     :nothing
   }
