@@ -14,6 +14,11 @@ expect draw(0, [:crane, :carp, :fox], 40, 0).lines().map(line => line[margin..])
 expect draw(-3, Place.all, 38, 2).ends_with("**   (@)      (@)\n")
 expect draw(3, Place.all, 38, 2).ends_with("(@)   **\n")
 
+test "the wheels stay under the float when 34 lanterns fall to the left" {
+  street = draw(-35, Place.all, 6, 34).lines().last() else panic("it has a street")
+  expect street[margin..] == "   (@)      (@)"
+}
+
 test "the picture shows every lantern, and fits a terminal at any lean" {
   for lean in -50..=50 {
     for fallen in 0..=all_lanterns {
