@@ -29,6 +29,21 @@ test "the picture shows every lantern, and fits a terminal at any lean" {
   }
 }
 
+test "fallen lanterns lie on the side of the spill, and move nothing else in the picture" {
+  for lean in -50..=50 {
+    for fallen in 0..=all_lanterns {
+      drawn = draw(lean, Place.all, 0, fallen)
+      swept = drawn.lines().map(line => Text(line.replace("*", " ").trim_end()))
+      expect swept.join("\n") + "\n" == draw(lean, Place.all, 0, 0)
+
+      for line in drawn.lines() {
+        on_the_left = line.first_bytes(margin).count("*")
+        expect on_the_left == if lean < 0 { line.count("*") } else { 0 }
+      }
+    }
+  }
+}
+
 test "the tower tips toward the side that it leans to" {
   roof_at =
     [-4, 0, 4].map(lean => draw(lean, Place.all, 40, 0).find('_') else panic("it has a roof"))
