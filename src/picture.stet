@@ -30,7 +30,10 @@ pub fn draw(lean: Int, crew: [Place], lit: Int, fallen: Int) -> Text {
     out.add("{" ".repeat(margin + shift)}{line}\n")
   }
 
-  out + "{" ".repeat(margin)}  [############]\n" + street_level(lean, fallen)
+  // The street has room for `margin` lanterns, and the rest pile on top of those.
+  out
+    + beside_heap("  [############]  ", lean, max(fallen - margin, 0))
+    + beside_heap("   (@)      (@)   ", lean, min(fallen, margin))
 }
 
 // The lanterns go out from the top.
@@ -39,10 +42,9 @@ fn lantern_row(row: Int, lit: Int) -> Text {
   "O".repeat(lit_here).pad_start(row_size, '.')
 }
 
-fn street_level(lean: Int, fallen: Int) -> Text {
+fn beside_heap(cart: Str, lean: Int, fallen: Int) -> Text {
   heap = "*".repeat(fallen)
-  wheels = "   (@)      (@)   "
   (left, right) = if lean < 0 { (heap, "") } else { ("", heap) }
-  line = "{left.pad_start(margin)}{wheels}{right}"
+  line = "{left.pad_start(margin)}{cart}{right}"
   "{line.trim_end()}\n"
 }
