@@ -11,8 +11,15 @@
   and settles anew as part of the next street.
 - **Can a float tip in the middle of a stretch?** No. The lean is judged at the corner, once the last
   drummer has had the chance to balance it.
-- **Do pauses count as chat?** They're taken not to. A crew could signal by how long a drummer waits.
-  A drummer can also dodge a spill by leaving before the last phrase.
+- **Do pauses count as chat?** They're taken not to, though a crew could signal by how long a drummer
+  waits, at no weight. Sounding each phrase on a fixed beat would stop that, but puts a clock on turns.
+  No rule here could stop friends from drumming to each other on a second float.
+- **Should leaving mid-stretch cost lanterns?** It's free, so that a dropped connection isn't punished.
+  But a drummer who sees a spill coming can leave, rejoin and get a new street, as often as they like.
+  The alternative is a fixed cost for each halt.
+- **Should a crew be able to get rid of someone?** It can't. A stranger who guesses the name, or a friend
+  who walks away, is dealt in and holds up the float on their turn: for an hour, or for as long as they
+  keep typing. The crew can only start again under another name. A vote or a clock would change that.
 
 ## Rules that must always hold
 1. The lean is exactly the street plus the strokes played, each toward its drummer's side.
@@ -25,7 +32,7 @@
 
 ## Other rules that a player would notice
 - Drummers are named for their places, since a chosen name could carry chat. A float's name is never
-  shown, and its case doesn't matter.
+  shown. Its case doesn't matter, but the spacing inside it does.
 - The order of play moves on by one place at each corner. Who is told about what is shuffled, and
   everyone sees it.
 - A line that's out of turn, isn't a phrase, isn't UTF-8 or is over 256 bytes is refused, and only its

@@ -50,8 +50,8 @@ Proved, for every street, phrase and order of moves:
 - **Clues are secret.** Until the last phrase, a drummer's letters and refusals are the same whatever
   the other clues are, whoever joins, leaves, looks or plays. A watcher's depend on no clue. This takes
   who is told about what as given, and says nothing about timing.
-- **Coming and going can't carry a signal.** Someone who joins or leaves a moving float causes no letter
-  to its drummers, unless that halts the float and so drops the street.
+- **Watchers are silent.** A moving float's drummers are sent nothing when someone joins, or when a
+  watcher leaves.
 - **Each deal is seeded** with 64 fresh bits from the system's random source.
 - **Nobody can manage alone.** Whatever your clue, any one choice of the whole crew's phrases spills on
   some street that fits it. The crew also spills on some street if nobody listens to anybody.
@@ -65,16 +65,16 @@ move and its player's connection.
 Tested on all 171,180 possible deals: every street can be survived. One drum language does it, with
 each drummer using only their own clue and what they've heard. It's in src/language.tests (a spoiler).
 
-Checked as the server runs: a phrase has one to four strokes, and nobody joins a float twice or acts on
-one that they aren't on.
+Checked as the server runs: a phrase has one to four strokes, and nobody joins a float twice, or looks
+or drums on one that they aren't on.
 
 Only tested:
 - That a seed turns into an unpredictable deal: every street comes up, the topics are shuffled, and
   with three drummers every street comes up with every shuffle. The exact odds aren't checked.
-- What the crew is told when someone joins or leaves. Every letter is compared with a plain model, in
-  src/model.tests.
-- That the town keeps each float and its lanterns while anyone is aboard, and that each letter reaches
-  its own player and nobody else.
+- Who takes a leaver's place, what the crew is told about who came and went, and the reason given for a
+  refusal. Every letter and refusal is compared with a plain model, in src/model.tests.
+- That the town keeps each float and its lanterns while anyone is aboard, that a move goes to its
+  player's own float, and that each letter reaches its own player and nobody else.
 - That the text and the picture say what the letters do. Every clue is checked word for word.
 - That nothing typed can be used as chat. A letter can't hold text, and tests check that a refused line
   reaches nobody.
