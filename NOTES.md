@@ -1,29 +1,9 @@
 # Notes
 
-## Open questions about the spec
-- **Does the float tip fore and aft too?** The spec only speaks of left and right, so that's the one
-  axis. Every place around the top is on the left or on the right.
-- **"Which way the street slopes"** is taken as uphill, level or downhill, which sets how hard the
-  turn throws the tower. If every danger simply added up, each drummer could cancel their own and
-  nobody would need a language.
-- **Does "how far the tower already leans" carry over from the last corner?** No. The reveal shows
-  that lean to everyone, so it couldn't be a secret. The tower is hauled straight after each corner,
-  and settles anew as part of the next street.
-- **Can a float tip in the middle of a stretch?** No. The lean is judged at the corner, once the last
-  drummer has had the chance to balance it.
-- **Do pauses count as chat?** They're taken not to, though a crew could signal by how long a drummer
-  waits, at no weight. Sounding each phrase on a fixed beat would stop that, but puts a clock on turns.
-  No rule here could stop friends from drumming to each other on a second float.
-- **Should leaving mid-stretch cost lanterns?** It's free, so that a dropped connection isn't punished.
-  But a drummer who sees a spill coming can leave, rejoin and get a new street, as often as they like.
-  The alternative is a fixed cost for each halt.
-- **Should a crew be able to get rid of someone?** It can't. A stranger who guesses the name, or a friend
-  who walks away, is dealt in and holds up the float on their turn: for an hour, or for as long as they
-  keep typing. The crew can only start again under another name. A vote or a clock would change that.
-
 ## Rules that must always hold
 1. The lean is exactly the street plus the strokes played, each toward its drummer's side.
-2. Every street can be survived, by drummers who know only their own clue and what they've heard.
+2. Every street can be survived by a crew who all play, each knowing only their own clue and what
+   they've heard.
 3. No one drummer is told enough to manage alone.
 4. Until the corner, only I see my clue. After it, everyone sees what everybody knew. No earlier
    street or reveal gives a clue away.
@@ -31,6 +11,11 @@
 6. A spill costs lanterns and nothing else.
 
 ## Other rules that a player would notice
+- The float only tips left and right. Every place around the top is on one of those sides.
+- The slope is uphill, level or downhill, and sets how hard the turn throws the tower.
+- How far the tower already leans is dealt afresh with each street, and doesn't carry over.
+- The lean is judged at the corner, and never in the middle of a stretch.
+- Pauses aren't chat, so phrases sound when they're played, and not on a fixed beat.
 - Drummers are named for their places, since a chosen name could carry chat. A float's name is never
   shown. Its case doesn't matter, but the spacing inside it does.
 - The order of play moves on by one place at each corner. Who is told about what is shuffled, and
@@ -45,3 +30,4 @@
 - A float is forgotten when its last drummer leaves.
 - There's no clock on a turn. A player is disconnected after an hour without typing, once 64 KB of
   their crew's output is waiting for them, or if their connection takes none of it for a minute.
+- Output may wait for the end of an overlong line.

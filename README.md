@@ -20,6 +20,8 @@ machines in, listen on `0.0.0.0:9000`. Nothing is encrypted or saved.
 | `don doko ka` | Drum a phrase of one to four syllables, in your turn. |
 | `look`, `help`, `quit` | See your clue again, read the rules, or leave. |
 
+There's no vote to remove anyone. A crew with an unwelcome stranger picks another name.
+
 Crane, Fox and Turtle stand on the left, and Carp and Hare on the right. On each of the route's eight
 stretches, everyone gets a private clue and plays one phrase. The lean at the corner is the sum of:
 
@@ -62,8 +64,9 @@ Proved, for every street, phrase and order of moves:
 These are about moves that finish. That none of them panics is only tested, and a panic would drop that
 move and its player's connection.
 
-Tested on all 171,180 possible deals: every street can be survived. One drum language does it, with
-each drummer using only their own clue and what they've heard. It's in src/language.tests (a spoiler).
+Tested on all 171,180 possible deals: every street can be survived by a crew who all play. One drum
+language does it, with each drummer using only their own clue and what they've heard. It's in
+src/language.tests (a spoiler).
 
 Checked as the server runs: a phrase has one to four strokes, and nobody joins a float twice, or looks
 or drums on one that they aren't on.
