@@ -276,6 +276,37 @@ test "a dropped connection halts the float until its player is back" with scenar
   })
 }
 
+// Crane starts a new float, again and again, until it's dealt a street that has these clues.
+fn set_off_on(clues: [Str]) {
+  loop {
+    gather(3)
+    dealt = start_and_collect_clues().join(" ")
+    if clues.all(clue => dealt.contains(clue)) { return }
+    for player in players[..3] { close(player) }
+  }
+}
+
+test "leaving doesn't dodge a spill" with scenarios {
+  with_server(() => {
+    set_off_on(["runs downhill", "turn left", "leans 2 right"])
+    _ = send("Crane", "don don don don\n")
+    _ = send("Carp", "ka\n")
+    catch_up(3)
+    expect write_bytes("Fox", "quit\n", 1s).is_closed()
+
+    seen = receive("Crane")
+    expect receive("Carp") == seen
+    expect seen.starts_with("Fox: KA  (1 left; drums so far: 12 left)\n")
+    expect seen.contains("= lean 5 left\n") and seen.contains("which leaves 36.\n")
+    expect ["runs downhill", "turn left", "leans 2 right"].all(clue => seen.contains(clue))
+    expect seen.ends_with("\nFox has climbed down.\nWaiting for 1 more to join this float.\n")
+
+    _ = receive("newcomer")
+    _ = send("newcomer", "join heron\n")
+    expect send("Crane", "go\n").contains("Eel Market (2 of 8), 36 lanterns lit")
+  })
+}
+
 test "a player can think for most of an hour" with scenarios {
   with_server(() => {
     gather(3)
