@@ -55,6 +55,21 @@ pub type Parade {
       or (old @progress.corner == 8 and @progress == Progress { corner: 0, lanterns: 40 })
   }
 
+  // A stretch that has begun only ends at its corner. Until then it keeps its street, its parts and
+  // every phrase that was played.
+  claim every method {
+    if old @stretch is some(was) {
+      if @stretch is some(now) {
+        now.hidden_street() == was.hidden_street()
+          and now.parts == was.parts
+          and was.plays.size <= now.plays.size
+          and now.plays[..was.plays.size] == was.plays
+      } else {
+        old @is_at_last_phrase() and @progress.corner == old @progress.corner + 1
+      }
+    }
+  }
+
 pub fn Parade.new() -> Parade {
   claim result.crew.is_empty() and result.progress == Progress { corner: 0, lanterns: 40 }
 
