@@ -7,8 +7,11 @@
 3. No one drummer is told enough to manage alone.
 4. Until the corner, only I see my clue. After it, everyone sees what everybody knew. No earlier
    street or reveal gives a clue away.
-5. There is no chat: all that my crew gets from me is one phrase, in my turn.
+5. There is no chat: until the corner, all that my crew gets from me is one phrase in my turn, even if
+   I leave.
 6. A spill costs lanterns and nothing else.
+7. A stretch that has begun reaches its corner, on the street that was dealt. Leaving never gets a crew
+   a corner that playing `ka` wouldn't have.
 
 ## Other rules that a player would notice
 - The float only tips left and right. Every place around the top is on one of those sides.
@@ -24,10 +27,13 @@
   sender knows.
 - Someone who joins a moving float watches, and drums from the next stretch. The crew is only told of
   them once it rests, and never if they've left by then. A sixth is turned away.
-- If a drummer leaves mid-stretch, the stretch is dropped unrevealed, at no cost, and `go` deals a new
-  street for it. Whenever someone leaves, the drummer in the last place moves into the gap.
+- When a drummer leaves mid-stretch, a phrase that they've played stands. If they haven't played, an
+  apprentice plays one `ka` from their place as soon as it's their turn. Nobody is told until the corner.
+  Their place stays taken, and counts toward the five, and nobody else is given its clue.
+- After the reveal, watchers are announced, and then leavers climb down, from the last place to the first.
+  Whenever someone climbs down, the drummer in the last place moves into the gap.
 - With no lanterns left, the parade still goes on. After the shrine, `go` starts another with all 40.
-- A float is forgotten when its last drummer leaves.
+- A float is forgotten as soon as nobody is connected to it, even mid-stretch.
 - There's no clock on a turn. A player is disconnected after an hour without typing, once 64 KB of
   their crew's output is waiting for them, or if their connection takes none of it for a minute.
 - Output may wait for the end of an overlong line.

@@ -199,19 +199,6 @@ test "each corner has a street of its own, in this parade and the next" with sce
   })
 }
 
-test "a stretch that was halted is dealt a new street" with scenarios {
-  with_server(() => {
-    gather(3)
-    expect_varied_streets(() => {
-      clues = start_and_collect_clues()
-      close("Fox")
-      _ = receive("Fox")
-      _ = send("Fox", "join heron\n")
-      clues
-    })
-  })
-}
-
 test "a new float doesn't start on the street that the last one of its name did" with scenarios {
   with_server(() => expect_varied_streets(() => {
     gather(3)
@@ -263,16 +250,38 @@ test "before the corner, what a player is sent depends on no clue but their own"
   })
 }
 
-test "a dropped connection halts the float until its player is back" with scenarios {
+test "a dropped connection goes unnoticed until the corner, and its player comes back to watch"
+    with scenarios {
   with_server(() => {
     gather(3)
-    _ = send("Crane", "go\ndon\n")
+    _ = send("Crane", "go\n")
+    catch_up(3)
+    looks = players[..2].map(player => send(player, "look\n"))
     close("Fox")
-    expect receive("Crane").contains("Fox has climbed down.\nThe haulers stop.")
-    expect send("Crane", "go\n").starts_with("The haulers won't pull")
+    expect receive("Crane") == "" and receive("Carp") == ""
+    expect players[..2].map(player => send(player, "look\n")) == looks
 
-    expect send("Fox", "join heron\n").contains("You are Fox")
-    expect send("Fox", "go\n").contains("Ropemakers' Row (1 of 8), 40 lanterns lit")
+    _ = receive("Fox")
+    back = send("Fox", "join heron\n")
+    expect back.starts_with("You are Hare") and back.contains("You're watching")
+    expect not back.contains("Only you know")
+
+    _ = send("Crane", "ka\n")
+    _ = receive("Carp")
+    expect send("Carp", "don\n").starts_with("""
+      Carp: DON  (3 right; drums so far: 2 right)
+      Fox lifts the sticks...
+      Fox: KA  (1 left; drums so far: 1 right)
+      """)
+    expect receive("Fox").ends_with("""
+      Hare climbs up to the back right.
+      Fox has climbed down.
+      Hare moves to the back left, and is Fox from now on.
+      You are Fox, at the back left of the float.
+      > 3 aboard. Anyone can type go to start down Eel Market.
+
+      """)
+    expect send("Fox", "go\n").contains("Eel Market (2 of 8)")
   })
 }
 
@@ -325,7 +334,8 @@ test "hearing the crew doesn't count as typing" with scenarios {
     _ = send("Crane", "go\n")
     wait(2m)
     expect receive("Carp").ends_with("You've been quiet for an hour, and are helped down.\n")
-    expect receive("Crane").starts_with("Carp has climbed down.\n")
+    _ = send("Crane", "ka\n")
+    expect send("Fox", "ka\n").contains("\nCarp has climbed down.\n")
   })
 }
 

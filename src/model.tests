@@ -17,10 +17,15 @@ pub type Model {
   street: Street? = none,  // This is none while the float rests.
   parts: List<Part> = [],
   plays: List<Play> = [],
+  gone: Set<DrummerId> = Set(),  // They left during this stretch.
   unread: Map<DrummerId, List<Notice>> = Map(),
 }
 
 pub fn Model.new() -> Model { Model {} }
+
+pub fn Model.is_aboard(self, drummer: DrummerId) -> Bool {
+  @crew.has(drummer) and not @gone.has(drummer)
+}
 
 pub fn Model.take_unread(edit self, drummer: DrummerId) -> List<Notice> {
   @unread.swap_remove(drummer) else []
@@ -38,30 +43,25 @@ pub fn Model.join(edit self, drummer: DrummerId) {
 }
 
 pub fn Model.leave(edit self, drummer: DrummerId) {
+  if @street is not none and Int(@place_of(drummer)) < @parts.size {
+    @gone.add(drummer)
+    return @let_apprentices_play()
+  }
+
+  @climb_down(drummer)
+  if @street is none { @tell_crew(:resting(@crew.size, @progress)) }
+}
+
+fn Model.climb_down(edit self, drummer: DrummerId) {
   place = @place_of(drummer)
   last = @crew.pop() else panic("they're aboard")
   if last != drummer { @crew[Int(place)] = last }
-  if @street is not none and Int(place) >= @parts.size {
-    if last != drummer { @tell(last, :seated(place)) }
-    return
+  if @street is none {
+    @tell_crew(:left(place))
+    if last != drummer { @tell_crew(:moved(places[@crew.size], place)) }
   }
 
-  if @street is not none {
-    for at in @parts.size..=@crew.size { @tell_crew(:joined(places[at])) }
-  }
-
-  @tell_crew(:left(place))
-  if last != drummer {
-    @tell_crew(:moved(places[@crew.size], place))
-    @tell(last, :seated(place))
-  }
-
-  if @street is not none {
-    @street = none
-    @tell_crew(:halted)
-  }
-
-  @tell_crew(:resting(@crew.size, @progress))
+  if last != drummer { @tell(last, :seated(place)) }
 }
 
 pub fn Model.look(edit self, drummer: DrummerId) {
@@ -97,8 +97,20 @@ pub fn Model.go(edit self, deal: fn() -> Deal) {
 }
 
 pub fn Model.play(edit self, drummer: DrummerId, phrase: Phrase) {
-  street = @street else fail Refusal.not_moving
+  if @street is none { fail Refusal.not_moving }
   if @whose_turn() != drummer { fail Refusal.out_of_turn }
+  @sound(drummer, phrase)
+  @let_apprentices_play()
+}
+
+fn Model.let_apprentices_play(edit self) {
+  while @whose_turn() is some(drummer) and @gone.has(drummer) {
+    @sound(drummer, Phrase { strokes: [:ka] })
+  }
+}
+
+fn Model.sound(edit self, drummer: DrummerId, phrase: Phrase) {
+  street = @street else panic("it's someone's turn")
   @plays.push(Play { place: @place_of(drummer), phrase })
   @tell_crew(:played(@plays))
   if @plays.size < @parts.size {
@@ -113,6 +125,8 @@ pub fn Model.play(edit self, drummer: DrummerId, phrase: Phrase) {
   @street = none
   @tell_crew(:turned(Outcome { street, parts: @parts, plays: @plays, lean }, before, @progress))
   for at in @parts.size..@crew.size { @tell_crew(:joined(places[at])) }
+  for leaver in @crew.filter(each => @gone.has(each)).reversed() { @climb_down(leaver) }
+  @gone = Set()
   @tell_crew(:resting(@crew.size, @progress))
 }
 

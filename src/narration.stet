@@ -14,7 +14,6 @@ pub fn text(notice: Notice) -> Text {
     :joined(place) => "{place.title} climbs up to the {place.spot}.\n"
     :left(place) => "{place.title} has climbed down.\n"
     :moved(from, to) => "{from.title} moves to the {to.spot}, and is {to.title} from now on.\n"
-    :halted => "The haulers stop. This stretch will start afresh, and no lanterns are lost.\n"
     :resting(crew_size, progress) => resting(crew_size, progress)
     :set_off(progress, parts) => set_off(progress, parts)
     :told(view) => told(view)

@@ -9,7 +9,9 @@ import random
 import ./phrase { Phrase }
 import ./place { Place, max_crew, min_crew }
 import ./route { Progress }
-import ./stretch { Outcome, Part, Play, Stretch, View, agree_on, lean_by_the_rules }
+import ./stretch {
+  Outcome, Part, Play, Stretch, View, agree_on, apprentice_phrase, lean_by_the_rules,
+}
 
 pub type DrummerId = distinct Int
 
@@ -18,7 +20,6 @@ pub type Notice =
   | joined(Place)
   | left(Place)
   | moved(from: Place, to: Place)
-  | halted
   | resting(crew_size: Int, progress: Progress)
   | set_off(progress: Progress, parts: List<Part>)
   | told(View)
@@ -32,7 +33,8 @@ pub data Letter { to: DrummerId, notice: Notice }
 
 pub type Refusal = float_is_full | too_few | already_moving | not_moving | out_of_turn
 
-// A drummer's position in `crew` is their Place. `stretch` is none while the float rests.
+// A drummer's position in `crew` is their Place. `stretch` is none while the float rests. One who
+// leaves mid-stretch stays in `crew`, and is still addressed, until the corner.
 pub type Parade {
   pub readonly crew: List<DrummerId> = [],
   pub readonly progress: Progress = Progress {},
@@ -41,7 +43,7 @@ pub type Parade {
   claim @crew.size <= max_crew and @crew.all_distinct(drummer => drummer)
   claim @progress.corner <= 8 and @progress.lanterns <= 40
 
-  // A moving float is short of the shrine, and is waiting for a drummer who's still aboard.
+  // A moving float is short of the shrine, and is waiting for a phrase from one of its crew.
   claim if @stretch is some(stretch) {
     @progress.corner < 8 and stretch.plays.size < stretch.parts.size <= @crew.size
   }
@@ -80,6 +82,17 @@ fn Parade.place_of(self, drummer: DrummerId) -> Place {
   Place.all[@crew.find(drummer) else panic("only the crew can act on a float")]
 }
 
+pub fn Parade.is_aboard(self, drummer: DrummerId) -> Bool {
+  at = @crew.find(drummer) else return false
+  not (@stretch is some(stretch) and stretch.leavers.has(Place.all[at]))
+}
+
+// Returns none while the float rests.
+pub fn Parade.whose_turn(self) -> DrummerId? {
+  place = try @stretch?.next_to_play()
+  @crew[Int(place)]
+}
+
 // The places of those who joined after the float set off.
 fn Parade.watchers(self) -> List<Place> {
   if @stretch is some(stretch) { copy Place.all[stretch.parts.size..@crew.size] } else { [] }
@@ -104,39 +117,29 @@ pub fn Parade.join(edit self, drummer: DrummerId) -> List<Letter> fails Refusal 
   letters + @look(drummer)
 }
 
-// The last place fills the gap, so both sides keep their drummers. A stretch that loses a drummer
-// is dropped, and a new street is dealt for it, so nobody learns two clues by changing places.
+// Someone who has a part keeps their place until the corner, so nobody else can learn its clue.
 pub fn Parade.leave(edit self, drummer: DrummerId) -> List<Letter> {
   claim @progress == old @progress
   claim @disturbs_no_drummer(result)
   claim every other: DrummerId {
-    @crew.has(other) == ((old @crew).has(other) and other != drummer)
+    @is_aboard(other) == ((old self).is_aboard(other) and other != drummer)
   }
 
-  // Only the loss of someone who has a part halts the float.
-  claim if old @stretch is some(was) and not (old @crew)[..was.parts.size].has(drummer) {
-    @stretch == was
+  // Nobody is told that a drummer has gone, and no phrase is played or taken back.
+  claim if old @stretch is some(was) and (old @crew)[..was.parts.size].has(drummer) {
+    result.is_empty() and @crew == old @crew and @stretch is some(now) and now.plays == was.plays
   } else {
-    @stretch is none
+    @stretch == old @stretch and not @crew.has(drummer)
   }
 
   place = @place_of(drummer)
-  watchers = @watchers()
-  halts = @stretch is some(stretch) and stretch.view(place) is not none
-  if halts { @stretch = none }
-  _ = @crew.swap_remove(Int(place))
-
-  var reseated = List<Letter>()
-  if @crew.get(Int(place)) is some(to) { reseated.push(Letter { to, notice: :seated(place) }) }
-  if @stretch is not none { return reseated }  // A watcher leaves as quietly as they came.
-
-  var letters = @announce(watchers) + @tell_all(:left(place))
-  if Int(place) < @crew.size {
-    letters += @tell_all(:moved(Place.all[@crew.size], place)) + reseated
+  if edit @stretch is some(stretch) and Int(place) < stretch.parts.size {
+    stretch.leave(place)
+    return []
   }
 
-  if halts { letters += @tell_all(:halted) }
-  letters + @tell_all(:resting(@crew.size, @progress))
+  letters = @vacate(place)
+  if @stretch is none { letters + @tell_all(:resting(@crew.size, @progress)) } else { letters }
 }
 
 // Tells a drummer how things stand, as far as they may know.
@@ -203,8 +206,12 @@ pub fn Parade.go(edit self, seed: u64) -> List<Letter> fails Refusal {
 pub fn Parade.play(edit self, drummer: DrummerId, take phrase: Phrase) -> List<Letter>
     fails Refusal {
   // No spill throws anyone off, and a phrase that's refused changes nothing.
-  claim @crew == old @crew
-  claim if fails { @stretch == old @stretch and @progress == old @progress }
+  claim every other: DrummerId { @is_aboard(other) == (old self).is_aboard(other) }
+  claim if @stretch is not none or (old @stretch is some(was) and was.leavers.is_empty()) {
+    @crew == old @crew
+  }
+
+  claim if fails { self == old self }
   claim succeeds == old @is_turn_of(drummer)
 
   // The last phrase takes the float round the corner, at the cost that the rules give.
@@ -221,28 +228,36 @@ pub fn Parade.play(edit self, drummer: DrummerId, take phrase: Phrase) -> List<L
         and now.hidden_street() == was.hidden_street()
         and now.parts == was.parts
         and now.plays == plays
+        and now.leavers == was.leavers
     }
   }
 
   // Everyone hears the phrase. Then they're told whose turn it is, or all shown the same corner and
-  // told of any watchers.
+  // told of any watchers and leavers.
   claim if succeeds and old @stretch is some(was) {
     plays = plays_with(was, old phrase)
-    size = @crew.size
+    size = (old @crew).size
     if @stretch is some(now) {
       result.size == 2 * size
         and @is_round(result[..size], _ => :played(now.plays))
         and @is_round(result[size..], place => prompt(now, place))
     } else {
-      result.size == (3 + size - was.parts.size) * size
+      announced = (2 + size - was.parts.size) * size
+      settled = result.size - @crew.size
+      announced <= settled
+        and (announced == settled or not was.leavers.is_empty())
         and result[0].notice is :played(heard)
         and heard == plays
         and result[size].notice is :turned(outcome, _, _)
         and reveals(outcome, was, plays)
-        and @is_round(result[..size], _ => :played(heard))
-        and @is_round(result[size..2 * size], _ => :turned(outcome, old @progress, @progress))
-        and (every letter in result[2 * size..result.size - size] { letter.notice is :joined(_) })
-        and @is_round(result[result.size - size..], _ => :resting(size, @progress))
+        and (old self).is_round(result[..size], _ => :played(heard))
+        and (old self).is_round(
+          result[size..2 * size],
+          _ => :turned(outcome, old @progress, @progress),
+        )
+        and (every letter in result[2 * size..announced] { letter.notice is :joined(_) })
+        and are_about_places(result[announced..settled])
+        and @is_round(result[settled..], _ => :resting(@crew.size, @progress))
     }
   }
 
@@ -258,10 +273,54 @@ pub fn Parade.play(edit self, drummer: DrummerId, take phrase: Phrase) -> List<L
   watchers = @watchers()
   @progress = before.after_corner(outcome.lean)
   @stretch = none
-  heard
-    + @tell_all(:turned(outcome, before, @progress))
-    + @announce(watchers)
-    + @tell_all(:resting(@crew.size, @progress))
+  shown = heard + @tell_all(:turned(outcome, before, @progress)) + @announce(watchers)
+  departures = @see_off(stretch.leavers)
+  shown + departures + @tell_all(:resting(@crew.size, @progress))
+}
+
+// If it's a leaver's turn, an apprentice plays from their place. Otherwise this returns none. Call
+// it after each move until it does.
+pub fn Parade.stand_in(edit self) -> List<Letter>? fails nothing {
+  leaver = try @whose_turn()
+  if @is_aboard(leaver) { return none }
+  @play(leaver, apprentice_phrase) catch _ { panic("it's the leaver's turn") }
+}
+
+// Going from the last place to the first means that no leaver is moved into a gap.
+fn Parade.see_off(edit self, leavers: [Place]) -> List<Letter> {
+  proved require @stretch is none
+  claim @stretch is none and @progress == old @progress and are_about_places(result)
+  claim if leavers.is_empty() { @crew == old @crew and result.is_empty() }
+  claim every other: DrummerId { @crew.has(other) == stays(old @crew, leavers, other, 0) }
+
+  var letters = List<Letter>()
+  for at in reverse 0..@crew.size {
+    invariant @stretch is none and @progress == old @progress and are_about_places(letters)
+    invariant if leavers.is_empty() { @crew == old @crew and letters.is_empty() }
+    invariant at <= @crew.size and @crew[..at] == (old @crew)[..at]
+    invariant every other: DrummerId { @crew.has(other) == stays(old @crew, leavers, other, at) }
+
+    if leavers.has(Place.all[at]) { letters += @vacate(Place.all[at]) }
+  }
+
+  letters
+}
+
+// The last place fills the gap, so both sides keep their drummers.
+fn Parade.vacate(edit self, place: Place) -> List<Letter> {
+  proved require if @stretch is some(stretch) { Int(place) >= stretch.parts.size }
+
+  _ = @crew.swap_remove(Int(place))
+  var reseated = List<Letter>()
+  if @crew.get(Int(place)) is some(to) { reseated.push(Letter { to, notice: :seated(place) }) }
+  if @stretch is not none { return reseated }  // A watcher leaves as quietly as they came.
+
+  var letters = @tell_all(:left(place))
+  if Int(place) < @crew.size {
+    letters += @tell_all(:moved(Place.all[@crew.size], place)) + reseated
+  }
+
+  letters
 }
 
 fn briefing(stretch: Stretch, place: Place) -> Notice {
@@ -352,6 +411,15 @@ spec fn Parade.is_round(self, letters: [Letter], notice_for: fn(Place) -> Notice
   letters.size == @crew.size and every at, letter in letters {
     letter.to == @crew[at] and letter.notice == notice_for(Place.all[at])
   }
+}
+
+// Whether a drummer is still in the crew once the leavers from place `from` on have climbed down.
+spec fn stays(crew: [DrummerId], leavers: [Place], drummer: DrummerId, from: Int) -> Bool {
+  crew.find(drummer) is some(at) and (at < from or not leavers.any(place => Int(place) == at))
+}
+
+spec fn are_about_places(letters: [Letter]) -> Bool {
+  every letter in letters { letter.notice is :left(_) | :moved(_, _) | :seated(_) }
 }
 
 spec fn reveals(outcome: Outcome, stretch: Stretch, plays: [Play]) -> Bool {

@@ -20,6 +20,13 @@ fn Parade.ride(edit self, choose: fn(View) -> Phrase, seed: u64 = 1) {
   }
 }
 
+// The town does this after each move.
+fn Parade.let_apprentices_play(edit self) -> List<Letter> {
+  var letters = List<Letter>()
+  while @stand_in() is some(more) { letters += more }
+  letters
+}
+
 fn notices_to(drummer: DrummerId, letters: [Letter]) -> List<Notice> {
   letters.filter(letter => letter.to == drummer).map(letter => letter.notice)
 }
@@ -64,14 +71,28 @@ test "a latecomer watches until the corner, and is then dealt in" {
   expect parade.go(1).any(letter => letter.to == late and letter.notice is :told(_))
 }
 
-test "a drummer who leaves halts the float, at no cost, and the last place fills the gap" {
+test "a drummer who leaves keeps their place until the corner, and then the last place fills it" {
   var parade = crew_of(4)
   _ = parade.go(1)
-  letters = parade.leave(DrummerId(1))
-  expect notices_to(DrummerId(3), letters)
-    == [:left(:carp), :moved(:hare, :carp), :seated(:carp), :halted, :resting(3, Progress {})]
+  expect parade.leave(DrummerId(1)) == [] and parade.stand_in() is none
+  _ = parade.play(DrummerId(0), parse("don"))
+
+  var stayed = crew_of(4)
+  _ = stayed.go(1)
+  _ = stayed.play(DrummerId(0), parse("don"))
+  expect parade.stand_in() == stayed.play(DrummerId(1), parse("ka"))
+
+  _ = parade.play(DrummerId(2), parse("don"))
+  expect notices_to(DrummerId(3), parade.play(DrummerId(3), parse("don"))) is [
+    :played(_),
+    :turned(_, _, _),
+    :left(:carp),
+    :moved(:hare, :carp),
+    :seated(:carp),
+    :resting(3, _),
+  ]
   parade.ride(language.choose_phrase)
-  expect parade.progress == Progress { corner: 1, lanterns: 40 }
+  expect parade.progress.corner == 2
 }
 
 test "a watcher who leaves doesn't halt the float" {
@@ -89,17 +110,24 @@ test "a watcher who moves up a place is told so, and nobody else is" {
   expect parade.leave(DrummerId(3)) == [Letter { to: DrummerId(4), notice: :seated(:hare) }]
 }
 
-test "the crew is told of a watcher once the float rests, at a corner or a halt" {
+test "the crew is told of a watcher at the corner, before any leaver climbs down" {
   var parade = crew_of(3)
   _ = parade.go(1)
   _ = parade.join(DrummerId(3))
-  var halted = copy parade
-  expect notices_to(DrummerId(0), halted.leave(DrummerId(2)))
-    == [:joined(:hare), :left(:fox), :moved(:hare, :fox), :halted, :resting(3, Progress {})]
-
   for id in 0..2 { _ = parade.play(DrummerId(id), parse("ka")) }
+  var deserted = copy parade
   expect notices_to(DrummerId(0), parade.play(DrummerId(2), parse("ka")))
     is [:played(_), :turned(_, _, _), :joined(:hare), :resting(4, _)]
+
+  _ = deserted.leave(DrummerId(2))
+  expect notices_to(DrummerId(0), deserted.let_apprentices_play()) is [
+    :played(_),
+    :turned(_, _, _),
+    :joined(:hare),
+    :left(:fox),
+    :moved(:hare, :fox),
+    :resting(3, _),
+  ]
 }
 
 test "look repeats a drummer's clue and every phrase so far, to that drummer alone" {
@@ -132,7 +160,7 @@ test "coming and going doesn't bring a lantern back" {
   _ = parade.go(2)
   _ = parade.join(DrummerId(4))
   _ = parade.leave(DrummerId(0))
-  _ = parade.go(3)
+  expect parade.go(3) fails :already_moving
   expect parade.progress == spilled
 }
 
@@ -147,15 +175,16 @@ type Step =
 
 fn Parade.take_step(edit self, step: Step) -> List<Letter> {
   match step {
-    :come_or_leave(id) if @crew.has(DrummerId(id)) => @leave(DrummerId(id))
+    :come_or_leave(id) if @is_aboard(DrummerId(id)) => @leave(DrummerId(id))
+    :come_or_leave(id) if @crew.has(DrummerId(id)) => []  // A leaver comes back under a new id.
     :come_or_leave(id) => @join(DrummerId(id)) catch _ { [] }
     :go(seed) => @go(seed) catch _ { [] }
-    :look(id) if @crew.has(DrummerId(id)) => @look(DrummerId(id))
-    :play(id, phrase) if @crew.has(DrummerId(id)) => @play(DrummerId(id), phrase) catch _ { [] }
+    :look(id) if @is_aboard(DrummerId(id)) => @look(DrummerId(id))
+    :play(id, phrase) if @is_aboard(DrummerId(id)) => @play(DrummerId(id), phrase) catch _ { [] }
     :look(_) | :play(_, _) => []
     :all_play(phrase) => {
       var letters = List<Letter>()
-      for drummer in copy @crew {
+      for drummer in @crew.filter(each => @is_aboard(each)) {
         letters += @play(drummer, phrase) catch _ { [] }
       }
 
@@ -171,18 +200,24 @@ test "whoever comes and goes, each clue reaches one drummer, and the whole crew 
 ) {
   var parade = crew_of(size), clues = Map<DrummerId, Clue>()
   for step in [Step.go(seed)] + steps {
-    letters = parade.take_step(step)
+    before = copy parade.crew
+    var letters = parade.take_step(step)
+    letters += parade.let_apprentices_play()
+
+    // Leavers only climb down after the reveal.
+    turned = letters.any(letter => letter.notice is :turned(_, _, _))
+    crew = if turned { before } else { copy parade.crew }
     for letter in letters {
-      expect parade.crew.has(letter.to)
+      expect crew.has(letter.to)
       match letter.notice {
         :told(view) | :your_turn(view) => {
-          expect parade.crew[Int(view.place)] == letter.to
+          expect crew[Int(view.place)] == letter.to
           expect clues.get_or_insert(letter.to, view.clue) == view.clue
         }
         :turned(outcome, _, _) => {
           expect outcome.plays.size == clues.size
           for part in outcome.parts {
-            expect clues.get(parade.crew[Int(part.place)]) == outcome.street.clue(part.topic)
+            expect clues.get(crew[Int(part.place)]) == outcome.street.clue(part.topic)
           }
 
           expect parade.crew.all(to => letters.has(Letter { to, notice: letter.notice }))
@@ -207,11 +242,13 @@ type Action = come_or_leave | go(seed: u64) | look | play(Phrase)
 
 // Takes one action on both floats, which have to refuse it alike or tell everyone the same.
 fn compare(edit parade: Parade, edit model: Model, drummer: DrummerId, action: Action) {
-  is_aboard = model.crew.has(drummer)
+  is_aboard = model.is_aboard(drummer)
+  expect parade.is_aboard(drummer) == is_aboard
   if not is_aboard and action is not :come_or_leave { return }
+  if not is_aboard and model.crew.has(drummer) { return }  // A leaver comes back under a new id.
 
   var refusal: Refusal? = none, expected_refusal: Refusal? = none
-  letters = match action {
+  var letters = match action {
     :come_or_leave => if is_aboard { parade.leave(drummer) } else { parade.join(drummer) }
     :go(seed) => parade.go(seed)
     :look => parade.look(drummer)
@@ -221,6 +258,7 @@ fn compare(edit parade: Parade, edit model: Model, drummer: DrummerId, action: A
     []
   }
 
+  letters += parade.let_apprentices_play()
   match action {
     :come_or_leave => if is_aboard { model.leave(drummer) } else { model.join(drummer) }
     :go(_) => model.go(() => parade.peek())
@@ -232,6 +270,7 @@ fn compare(edit parade: Parade, edit model: Model, drummer: DrummerId, action: A
 
   expect refusal == expected_refusal
   expect parade.crew == model.crew and parade.progress == model.progress
+  expect parade.whose_turn() == model.whose_turn()
   for id in 0..6 {
     expect notices_to(DrummerId(id), letters) == model.take_unread(DrummerId(id))
   }

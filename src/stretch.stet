@@ -14,12 +14,21 @@ pub const safe_lean = 1
 pub data Part { place: Place, topic: Topic }
 pub data Play { place: Place, phrase: Phrase }
 
-// `parts` is in the order of play.
-pub type Stretch { street: Street, pub readonly parts: List<Part>, pub readonly plays: List<Play> }
+// An apprentice plays this for a drummer who has left.
+pub const apprentice_phrase: Phrase = Phrase { strokes: [:ka] }
+
+// `parts` is in the order of play. A leaver keeps their part, and no View says that they've gone.
+pub type Stretch {
+  street: Street,
+  pub readonly parts: List<Part>,
+  pub readonly plays: List<Play>,
+  pub readonly leavers: List<Place> = [],
+}
   // Each drummer plays once, in turn.
   claim @plays.size <= @parts.size
   claim every at, play in @plays { play.place == @parts[at].place }
   claim is_fair(@street, @parts)
+  claim every place in @leavers { Int(place) < @parts.size }
 
 // Each of the first three to five places has one part, and a topic that nobody else has. Nothing
 // pushes the tower that nobody is told about.
@@ -114,13 +123,20 @@ pub spec fn agree_on(topic: Topic, a: Street, b: Street) -> Bool {
 // Returns none once everyone has played.
 pub fn Stretch.next_to_play(self) -> Place? { @parts.get(@plays.size)?.place }
 
+pub fn Stretch.leave(edit self, place: Place) {
+  proved require Int(place) < @parts.size
+
+  @leavers.push(place)
+}
+
 pub data OutOfTurn {}
 
 pub fn Stretch.play(edit self, place: Place, take phrase: Phrase) fails OutOfTurn {
+  require not @leavers.has(place) or phrase == apprentice_phrase
   claim succeeds == ((old self).next_to_play() == place)
   claim @plays
     == if succeeds { old @plays + [Play { place, phrase: old phrase }] } else { old @plays }
-  claim @street == old @street and @parts == old @parts
+  claim @street == old @street and @parts == old @parts and @leavers == old @leavers
 
   if @next_to_play() != place { fail OutOfTurn {} }
   @plays.push(Play { place, phrase })

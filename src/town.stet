@@ -43,20 +43,19 @@ pub fn Town.leave(edit self, edit tx: Tx, seat: Seat) {
   if not @outboxes.has(seat.drummer) { return }
   @outboxes.remove(seat.drummer)
   letters = @floats.at_to_edit(seat.float).leave(seat.drummer)
-  if @floats.at(seat.float).crew.is_empty() { @floats.remove(seat.float) }
-  @deliver(edit tx, letters)
+  @follow_move(edit tx, seat.float, letters)
 }
 
 pub fn Town.go(edit self, edit tx: Tx, seat: Seat, seed: u64) {
   claim before Parade.go(_, passed) { passed == seed }
 
   letters = @floats.at_to_edit(seat.float).go(seed)
-  @deliver(edit tx, letters)
+  @follow_move(edit tx, seat.float, letters)
 }
 
 pub fn Town.play(edit self, edit tx: Tx, seat: Seat, phrase: Phrase) {
   letters = @floats.at_to_edit(seat.float).play(seat.drummer, phrase)
-  @deliver(edit tx, letters)
+  @follow_move(edit tx, seat.float, letters)
 }
 
 pub fn Town.look(edit self, edit tx: Tx, seat: Seat) {
@@ -64,9 +63,17 @@ pub fn Town.look(edit self, edit tx: Tx, seat: Seat) {
   @deliver(edit tx, letters)
 }
 
+// Delivers a move's letters, and has apprentices play until it's the turn of someone who's aboard.
+// If nobody is, they reach the corner, where the leavers climb down and so empty the float.
+fn Town.follow_move(edit self, edit tx: Tx, float: Str, letters: [Letter]) {
+  @deliver(edit tx, letters)
+  while @floats.at_to_edit(float).stand_in() is some(more) { @deliver(edit tx, more) }
+  if @floats.at(float).crew.is_empty() { @floats.remove(float) }
+}
+
 fn Town.deliver(edit self, edit tx: Tx, letters: [Letter]) {
   for letter in letters {
-    edit outbox = @outboxes.at_to_edit(letter.to)
+    edit outbox = @outboxes.get_to_edit(letter.to) else continue  // A leaver has none.
     if outbox.is_last { continue }
     text = narration.text(letter.notice)
     outbox.is_last = outbox.text.size + text.size > max_outbox_size

@@ -25,6 +25,19 @@ test "a float goes when its last drummer does, and leaving twice does no harm" {
   expect town.floats.is_empty() and town.outboxes.is_empty()
 }
 
+test "a moving float is forgotten as soon as everyone has left it, in any order" {
+  var town = Town {}, tx = Tx.for_test()
+  var seats = List.filled_by(3, _ => town.join(edit tx, "heron"))
+  town.go(edit tx, seats[0], 1)
+  seats.push(town.join(edit tx, "heron"))
+  while not seats.is_empty() {
+    expect town.floats.has("heron")
+    town.leave(edit tx, seats.remove(each(0..seats.size)))
+  }
+
+  expect town.floats.is_empty() and town.outboxes.is_empty()
+}
+
 test "a drummer who never reads is cut off" {
   var town = Town {}, tx = Tx.for_test()
   seat = town.join(edit tx, "heron")
@@ -57,7 +70,6 @@ test "an outbox has its drummer's letters, in order, and nobody else's" (
         :come_or_leave(_) => {
           town.leave(edit tx, seat)
           letters = parade.leave(seat.drummer)
-          if parade.crew.is_empty() { parade = Parade.new() }
           seats.swap_remove(player)
         }
         :go(seed) => {
@@ -73,6 +85,9 @@ test "an outbox has its drummer's letters, in order, and nobody else's" (
           letters = parade.play(seat.drummer, phrase) catch _ { [] }
         }
       }
+
+      while parade.stand_in() is some(more) { letters += more }
+      if parade.crew.is_empty() { parade = Parade.new() }
     } else if step is :come_or_leave(name) {
       edit parade = parades.get_or_insert(name.name, Parade.new())
       if parade.crew.size == 5 {
