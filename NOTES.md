@@ -30,8 +30,8 @@
 - When a drummer leaves mid-stretch, a phrase that they've played stands. If they haven't played, an
   apprentice plays one `ka` from their place as soon as it's their turn. Nobody is told until the corner.
   Their place stays taken, and counts toward the five, and nobody else is given its clue.
-- After the reveal, watchers are announced, and then leavers climb down, from the last place to the first.
-  Whenever someone climbs down, the drummer in the last place moves into the gap.
+- The reveal says for whom an apprentice played. Then watchers are announced, and leavers climb down, from
+  the last place to the first. Whenever someone climbs down, the drummer in the last place fills the gap.
 - With no lanterns left, the parade still goes on. After the shrine, `go` starts another with all 40.
 - A float is forgotten as soon as nobody is connected to it, even mid-stretch.
 - There's no clock on a turn. A player is disconnected after an hour without typing, once 64 KB of

@@ -285,6 +285,10 @@ test "a dropped connection goes unnoticed until the corner, and its player comes
   })
 }
 
+fn apprentice_lines(seen: Str) -> List<Str> {
+  seen.lines().filter(line => line.contains("apprentice played"))
+}
+
 // Crane starts a new float, again and again, until it's dealt a street that has these clues.
 fn set_off_on(clues: [Str]) {
   loop {
@@ -308,11 +312,70 @@ test "leaving doesn't dodge a spill" with scenarios {
     expect seen.starts_with("Fox: KA  (1 left; drums so far: 12 left)\n")
     expect seen.contains("= lean 5 left\n") and seen.contains("which leaves 36.\n")
     expect ["runs downhill", "turn left", "leans 2 right"].all(clue => seen.contains(clue))
+    expect apprentice_lines(seen) == ["An apprentice played for Fox."]
     expect seen.ends_with("\nFox has climbed down.\nWaiting for 1 more to join this float.\n")
 
     _ = receive("newcomer")
     _ = send("newcomer", "join heron\n")
     expect send("Crane", "go\n").contains("Eel Market (2 of 8), 36 lanterns lit")
+  })
+}
+
+test "a leaver's phrase stands, and is revealed as their own" with scenarios {
+  with_server(() => {
+    gather(3)
+    told = send("Crane", "go\ndon\n").lines().first_where(line => line.starts_with("Only you know"))
+    clue = Text(told else panic("Crane has a clue")).trim_prefix("Only you know: ").trim_suffix(".")
+    catch_up(3)
+    _ = send("Crane", "quit\n")
+    expect receive("Carp") == "" and receive("Fox") == ""
+
+    _ = send("Carp", "doko doko\n")
+    seen = send("Fox", "doko\n")
+    expect seen.contains("Fox: DOKO  (2 left; drums so far: 1 left)\n")
+    expect seen.contains("  Crane   {clue.pad_end(33)} don     ")
+    expect apprentice_lines(seen) == []
+    expect seen.ends_with("""
+
+      Crane has climbed down.
+      Fox moves to the front left, and is Crane from now on.
+      You are Crane, at the front left of the float.
+      Waiting for 1 more to join this float.
+
+      """)
+  })
+}
+
+test "leavers' places stay taken, until they climb down from the last to the first" with scenarios {
+  with_server(() => {
+    gather(5)
+    _ = send("Crane", "go\n")
+    catch_up(5)
+    _ = send("Crane", "quit\n")
+    expect receive("Carp").starts_with("Crane: KA  (1 left; drums so far: 1 left)\n")
+    _ = send("Turtle", "quit\n")
+    _ = receive("sixth")
+    expect send("sixth", "join heron\n").starts_with("That float already has five")
+
+    for player in ["Carp", "Fox", "Hare"] { _ = send(player, "don\n") }
+    seen = receive("Carp")
+    expect seen.contains(
+      "Turtle lifts the sticks...\nTurtle: KA  (1 left; drums so far: 1 right)\n"
+    )
+    expect apprentice_lines(seen)
+      == ["An apprentice played for Crane.", "An apprentice played for Turtle."]
+    expect seen.ends_with("""
+
+      Turtle has climbed down.
+      Crane has climbed down.
+      Hare moves to the front left, and is Crane from now on.
+      > 3 aboard. Anyone can type go to start down Eel Market.
+
+      """)
+    for (player, place) in [("Hare", "Crane"), ("Carp", "Carp"), ("Fox", "Fox")] {
+      _ = receive(player)
+      expect send(player, "look\n").starts_with("You are {place},")
+    }
   })
 }
 

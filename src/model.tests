@@ -18,6 +18,7 @@ pub type Model {
   parts: List<Part> = [],
   plays: List<Play> = [],
   gone: Set<DrummerId> = Set(),  // They left during this stretch.
+  apprenticed: List<Place> = [],
   unread: Map<DrummerId, List<Notice>> = Map(),
 }
 
@@ -85,6 +86,7 @@ pub fn Model.go(edit self, deal: fn() -> Deal) {
   dealt = deal()
   @street = dealt.street
   @plays = []
+  @apprenticed = []
   @parts = List.filled_by(@crew.size, at => Part {
     place: places[(@progress.corner + at) % @crew.size],
     topic: dealt.topics[at],
@@ -105,6 +107,7 @@ pub fn Model.play(edit self, drummer: DrummerId, phrase: Phrase) {
 
 fn Model.let_apprentices_play(edit self) {
   while @whose_turn() is some(drummer) and @gone.has(drummer) {
+    @apprenticed.push(@place_of(drummer))
     @sound(drummer, Phrase { strokes: [:ka] })
   }
 }
@@ -123,7 +126,8 @@ fn Model.sound(edit self, drummer: DrummerId, phrase: Phrase) {
   lost = min(max(lean.abs() - 1, 0), before.lanterns)
   @progress = Progress { corner: before.corner + 1, lanterns: before.lanterns - lost }
   @street = none
-  @tell_crew(:turned(Outcome { street, parts: @parts, plays: @plays, lean }, before, @progress))
+  outcome = Outcome { street, parts: @parts, plays: @plays, lean, apprenticed: @apprenticed }
+  @tell_crew(:turned(outcome, before, @progress))
   for at in @parts.size..@crew.size { @tell_crew(:joined(places[at])) }
   for leaver in @crew.filter(each => @gone.has(each)).reversed() { @climb_down(leaver) }
   @gone = Set()

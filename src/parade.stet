@@ -427,4 +427,11 @@ spec fn reveals(outcome: Outcome, stretch: Stretch, plays: [Play]) -> Bool {
     and outcome.parts == stretch.parts
     and outcome.plays == plays
     and outcome.lean == lean_by_the_rules(outcome.street, plays)
+    and plays.last() is some(last)
+    and outcome.apprenticed
+      == if stretch.leavers.has(last.place) {
+        stretch.apprenticed + [last.place]
+      } else {
+        stretch.apprenticed
+      }
 }

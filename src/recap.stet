@@ -13,7 +13,9 @@ pub fn text(outcome: Outcome) -> Text {
     out.add("{play.phrase.spoken().pad_end(20)} {steps(play.push())}\n")
   }
 
-  out + "  {sum(outcome)}\n" + (hindsight(outcome) else "")
+  out.add("  {sum(outcome)}\n")
+  for place in outcome.apprenticed { out.add("An apprentice played for {place.title}.\n") }
+  out + (hindsight(outcome) else "")
 }
 
 fn sum(outcome: Outcome) -> Text {

@@ -23,6 +23,8 @@ pub type Stretch {
   pub readonly parts: List<Part>,
   pub readonly plays: List<Play>,
   pub readonly leavers: List<Place> = [],
+  // The leavers who hadn't played, in the order of play.
+  pub readonly apprenticed: List<Place> = [],
 }
   // Each drummer plays once, in turn.
   claim @plays.size <= @parts.size
@@ -137,9 +139,12 @@ pub fn Stretch.play(edit self, place: Place, take phrase: Phrase) fails OutOfTur
   claim @plays
     == if succeeds { old @plays + [Play { place, phrase: old phrase }] } else { old @plays }
   claim @street == old @street and @parts == old @parts and @leavers == old @leavers
+  claim @apprenticed
+    == if succeeds and @leavers.has(place) { old @apprenticed + [place] } else { old @apprenticed }
 
   if @next_to_play() != place { fail OutOfTurn {} }
   @plays.push(Play { place, phrase })
+  if @leavers.has(place) { @apprenticed.push(place) }
 }
 
 pub fn Play.push(self) -> Int { @place.side.sign * @phrase.weight() }
@@ -149,12 +154,21 @@ pub fn drum_push(plays: [Play]) -> Int { plays.sum(play => play.push()) }
 pub fn is_upright(lean: Int) -> Bool { -safe_lean <= lean <= safe_lean }
 
 // What everyone is shown after the corner.
-pub data Outcome { street: Street, parts: List<Part>, plays: List<Play>, lean: Int }
+pub data Outcome {
+  street: Street,
+  parts: List<Part>,
+  plays: List<Play>,
+  lean: Int,
+  apprenticed: List<Place> = [],
+}
 
 pub fn Stretch.outcome(self) -> Outcome? {
   claim (result is not none) == (@plays.size == @parts.size)
   claim if result is some(outcome) {
-    outcome.street == @street and outcome.parts == @parts and outcome.plays == @plays
+    outcome.street == @street
+      and outcome.parts == @parts
+      and outcome.plays == @plays
+      and outcome.apprenticed == @apprenticed
   }
 
   claim if result is some(outcome) { outcome.lean == lean_by_the_rules(@street, @plays) }
@@ -165,6 +179,7 @@ pub fn Stretch.outcome(self) -> Outcome? {
     parts: @parts,
     plays: @plays,
     lean: @street.push() + drum_push(@plays),
+    apprenticed: @apprenticed,
   }
 }
 
