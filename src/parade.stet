@@ -207,59 +207,11 @@ pub fn Parade.play(edit self, drummer: DrummerId, take phrase: Phrase) -> List<L
     fails Refusal {
   // No spill throws anyone off, and a phrase that's refused changes nothing.
   claim every other: DrummerId { @is_aboard(other) == (old self).is_aboard(other) }
-  claim if @stretch is not none or (old @stretch is some(was) and was.leavers.is_empty()) {
-    @crew == old @crew
-  }
-
+  claim if old @stretch is some(was) and was.leavers.is_empty() { @crew == old @crew }
   claim if fails { self == old self }
   claim succeeds == old @is_turn_of(drummer)
-
-  // The last phrase takes the float round the corner, at the cost that the rules give.
-  claim if succeeds and old @stretch is some(was) {
-    plays = plays_with(was, old phrase)
-    if old @is_at_last_phrase() {
-      lean = lean_by_the_rules(was.hidden_street(), plays)
-      @stretch is none
-        and @progress.corner == old @progress.corner + 1
-        and @progress.lanterns == lanterns_left(old @progress.lanterns, lean)
-    } else {
-      @progress == old @progress
-        and @stretch is some(now)
-        and now.hidden_street() == was.hidden_street()
-        and now.parts == was.parts
-        and now.plays == plays
-        and now.leavers == was.leavers
-    }
-  }
-
-  // Everyone hears the phrase. Then they're told whose turn it is, or all shown the same corner and
-  // told of any watchers and leavers.
-  claim if succeeds and old @stretch is some(was) {
-    plays = plays_with(was, old phrase)
-    size = (old @crew).size
-    if @stretch is some(now) {
-      result.size == 2 * size
-        and @is_round(result[..size], _ => :played(now.plays))
-        and @is_round(result[size..], place => prompt(now, place))
-    } else {
-      announced = (2 + size - was.parts.size) * size
-      settled = result.size - @crew.size
-      announced <= settled
-        and (announced == settled or not was.leavers.is_empty())
-        and result[0].notice is :played(heard)
-        and heard == plays
-        and result[size].notice is :turned(outcome, _, _)
-        and reveals(outcome, was, plays)
-        and (old self).is_round(result[..size], _ => :played(heard))
-        and (old self).is_round(
-          result[size..2 * size],
-          _ => :turned(outcome, old @progress, @progress),
-        )
-        and (every letter in result[2 * size..announced] { letter.notice is :joined(_) })
-        and are_about_places(result[announced..settled])
-        and @is_round(result[settled..], _ => :resting(@crew.size, @progress))
-    }
-  }
+  claim if succeeds { @has_taken(old self, old phrase) }
+  claim if succeeds { @has_told(old self, old phrase, result) }
 
   var stretch = @stretch else fail Refusal.not_moving
   stretch.play(@place_of(drummer), phrase) catch _ { fail Refusal.out_of_turn }
@@ -281,6 +233,14 @@ pub fn Parade.play(edit self, drummer: DrummerId, take phrase: Phrase) -> List<L
 // If it's a leaver's turn, an apprentice plays from their place. Otherwise this returns none. Call
 // it after each move until it does.
 pub fn Parade.stand_in(edit self) -> List<Letter>? fails nothing {
+  claim (result is not none) == old @awaits_apprentice()
+  claim if result is none { self == old self }
+  claim every other: DrummerId { @is_aboard(other) == (old self).is_aboard(other) }
+
+  // The float ends up, and the crew is told, just as if the leaver had played a single ka.
+  claim if result is not none { @has_taken(old self, Phrase { strokes: [:ka] }) }
+  claim if result is some(letters) { @has_told(old self, Phrase { strokes: [:ka] }, letters) }
+
   leaver = try @whose_turn()
   if @is_aboard(leaver) { return none }
   @play(leaver, apprentice_phrase) catch _ { panic("it's the leaver's turn") }
@@ -371,11 +331,65 @@ spec fn Parade.is_turn_of(self, drummer: DrummerId) -> Bool {
   @stretch is some(stretch) and @crew[Int(stretch.parts[stretch.plays.size].place)] == drummer
 }
 
+spec fn Parade.awaits_apprentice(self) -> Bool {
+  @stretch is some(stretch) and stretch.leavers.has(stretch.parts[stretch.plays.size].place)
+}
+
 // Anything that a drummer is sent before the corner could be used as a signal. So a move that plays
 // no phrase, and leaves the float moving, mustn't send a letter to anyone who has a part.
 spec fn Parade.disturbs_no_drummer(self, letters: [Letter]) -> Bool {
   if @stretch is some(stretch) {
     every letter in letters { not @crew[..stretch.parts.size].has(letter.to) }
+  }
+}
+
+// The last phrase takes the float round the corner, at the cost that the rules give.
+spec fn Parade.has_taken(self, before: Parade, phrase: Phrase) -> Bool {
+  was = before.stretch else return false
+  plays = plays_with(was, phrase)
+  if before.is_at_last_phrase() {
+    lean = lean_by_the_rules(was.hidden_street(), plays)
+    @stretch is none
+      and @progress.corner == before.progress.corner + 1
+      and @progress.lanterns == lanterns_left(before.progress.lanterns, lean)
+  } else {
+    @progress == before.progress
+      and @crew == before.crew
+      and @stretch is some(now)
+      and now.hidden_street() == was.hidden_street()
+      and now.parts == was.parts
+      and now.plays == plays
+      and now.leavers == was.leavers
+  }
+}
+
+// Everyone hears the phrase. Then they're told whose turn it is, or all shown the same corner and
+// told of any watchers and leavers.
+spec fn Parade.has_told(self, before: Parade, phrase: Phrase, letters: [Letter]) -> Bool {
+  was = before.stretch else return false
+  plays = plays_with(was, phrase)
+  size = before.crew.size
+  if @stretch is some(now) {
+    letters.size == 2 * size
+      and @is_round(letters[..size], _ => :played(now.plays))
+      and @is_round(letters[size..], place => prompt(now, place))
+  } else {
+    announced = (2 + size - was.parts.size) * size
+    settled = letters.size - @crew.size
+    announced <= settled
+      and (announced == settled or not was.leavers.is_empty())
+      and letters[0].notice is :played(heard)
+      and heard == plays
+      and letters[size].notice is :turned(outcome, _, _)
+      and reveals(outcome, was, plays)
+      and before.is_round(letters[..size], _ => :played(heard))
+      and before.is_round(
+        letters[size..2 * size],
+        _ => :turned(outcome, before.progress, @progress),
+      )
+      and (every letter in letters[2 * size..announced] { letter.notice is :joined(_) })
+      and are_about_places(letters[announced..settled])
+      and @is_round(letters[settled..], _ => :resting(@crew.size, @progress))
   }
 }
 

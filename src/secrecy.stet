@@ -1,5 +1,5 @@
-// Proves that nothing a drummer is sent before the corner depends on anyone else's clue. Nothing
-// here runs in the server.
+// Proves that nothing a drummer is sent before the corner depends on anyone else's clue, or on who
+// has left. Nothing here runs in the server.
 //
 // The proof follows two floats that differ only in clues which the viewer wasn't told. Whatever
 // anyone does on both, the viewer gets the same letters, and the floats still differ only in that
@@ -9,7 +9,8 @@ part of parade
 
 type Reply = sent(List<Letter>) | refused(Refusal)
 
-// The streets may differ in anything but the viewer's own clue. A watcher has none.
+// The streets may differ in anything but the viewer's own clue. A watcher has none. The floats may
+// also differ in which drummers have left.
 spec fn look_alike(a: Parade, b: Parade, viewer: DrummerId) -> Bool {
   a.crew == b.crew and a.progress == b.progress and match (a.stretch, b.stretch) {
     (none, none) => true
@@ -63,7 +64,7 @@ pub fn join_keeps_secrets(
   proof_only(read_alike(here, there, viewer) and look_alike(a, b, viewer))
 }
 
-// That includes a viewer who moves into the leaver's place.
+// That includes a viewer who moves into a watcher's place.
 pub fn leave_keeps_secrets(
   edit a: Parade,
   edit b: Parade,
@@ -114,4 +115,39 @@ pub fn play_keeps_secrets(
   here = Reply.sent(a.play(actor, phrase)) catch refusal { :refused(refusal) }
   there = Reply.sent(b.play(actor, phrase)) catch refusal { :refused(refusal) }
   proof_only(reaches_corner or (read_alike(here, there, viewer) and look_alike(a, b, viewer)))
+}
+
+// Here the drummer leaves one float, and stays on the other.
+pub fn leaving_goes_unseen(
+  edit left: Parade,
+  stayed: Parade,
+  viewer: DrummerId,
+  actor: DrummerId,
+) -> ProofOnly<Bool> fails nothing {
+  proved require look_alike(left, stayed, viewer)
+  proved require left.stretch is some(stretch) and left.crew[..stretch.parts.size].has(actor)
+  claim result
+
+  letters = left.leave(actor)
+  proof_only(letters.is_empty() and look_alike(left, stayed, viewer))
+}
+
+// When their turn comes, an apprentice plays on one float, and they play `ka` on the other.
+pub fn an_apprentice_goes_unseen(
+  edit left: Parade,
+  edit stayed: Parade,
+  viewer: DrummerId,
+  actor: DrummerId,
+) -> ProofOnly<Bool> fails nothing {
+  proved require look_alike(left, stayed, viewer)
+  proved require left.is_turn_of(actor) and left.awaits_apprentice()
+  claim result
+
+  spec reaches_corner = left.is_at_last_phrase()
+  ka = Phrase { strokes: [:ka] }
+  here = Reply.sent(left.stand_in() else return proof_only(false))
+  there = Reply.sent(stayed.play(actor, ka)) catch refusal { :refused(refusal) }
+  proof_only(
+    reaches_corner or (read_alike(here, there, viewer) and look_alike(left, stayed, viewer))
+  )
 }
