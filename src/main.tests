@@ -379,6 +379,17 @@ test "leavers' places stay taken, until they climb down from the last to the fir
   })
 }
 
+test "a silent drummer doesn't stop the float for over three minutes" with scenarios {
+  with_server(() => {
+    gather(3)
+    _ = send("Crane", "go\ndon\n")
+    _ = receive("Fox")
+    wait(3m)
+    expect receive("Fox").starts_with("Carp: KA  (1 right; drums so far: 2 left)\n")
+    expect write_bytes("Carp", "", 1s).is_closed()
+  })
+}
+
 test "a player can think for most of an hour" with scenarios {
   with_server(() => {
     gather(3)
