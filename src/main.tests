@@ -1,6 +1,6 @@
 // These tests run the real main on a simulated network and clock.
 import tasks
-import server/scenarios { checkpoint, close, wait, send_sigterm, write_bytes }
+import server/scenarios { checkpoint, close, wait, send_sigterm, write_bytes, write_bytes_until }
 
 fn with_server(scenario: fn()) {
   scenarios.run(main, settings: ["--listen", "127.0.0.1:8090"], scenario)
@@ -387,6 +387,75 @@ test "a silent drummer doesn't stop the float for over three minutes" with scena
     wait(3m)
     expect receive("Fox").starts_with("Carp: KA  (1 right; drums so far: 2 left)\n")
     expect write_bytes("Carp", "", 1s).is_closed()
+  })
+}
+
+fn now_ms() -> Int { checkpoint().at }
+
+// Returns all that a player is sent until `text` arrives, and the time when it does.
+fn listen_for(player: Str, text: Str) -> (Text, Int) {
+  heard = write_bytes_until(player, "", 10m, reply => reply.bytes().contains(text)).bytes()
+  expect heard.contains(text)
+  (heard.utf8_lossy(), now_ms())
+}
+
+table Stall    | typed: Str {
+  silence      | ""
+  blank_line   | "\n"
+  look         | "look\n"
+  help         | "help\n"
+  go           | "go\n"
+  join         | "join heron\n"
+  bad_phrase   | "ka ka ka ka ka\n"
+  half_a_line  | "x"
+  endless_line | "x"
+  watcher      | ""
+  crewmate     | ""
+}
+
+// None of these plays a phrase.
+fn stall(kind: Stall, staller: Str, crewmate: Str) {
+  match kind {
+    :endless_line => _ = send(staller, kind.typed.repeat(300))
+    :watcher => {
+      _ = send("watcher", "join heron\n")
+      close("watcher")
+    }
+    :crewmate => _ = send(crewmate, "look\ngo\ndon\n")
+    else => _ = send(staller, kind.typed)
+  }
+}
+
+type Turn = Int where 0 <= it < 3
+
+test "whatever anyone does, a turn without a phrase ends three minutes after it began" (
+  turn: Turn,
+  stalls: [Stall; 7],
+  stops_reading: Bool,
+) with scenarios {
+  with_server(() => {
+    gather(3)
+    _ = send("Crane", "go\n")
+    for player in players[..turn] {
+      wait(170s)
+      _ = send(player, "don\n")
+    }
+
+    began = now_ms()
+    staller = players[turn]
+    crewmate = players[(turn + 1) % 3]
+    for kind in stalls {
+      wait(23s)
+      stall(kind, staller, crewmate)
+    }
+
+    // This asks for more than the network holds, so the server's send has to wait.
+    if stops_reading {
+      _ = write_bytes_until(staller, "help\n".repeat(400), 1s, _ => true)
+    }
+
+    (_, ended) = listen_for(crewmate, "{staller}: KA ")
+    expect (ended - began - 180_000).abs() < 200
   })
 }
 
