@@ -10,8 +10,9 @@
 5. There is no chat: until the corner, all that my crew gets from me is one phrase in my turn, even if
    I leave.
 6. A spill costs lanterns and nothing else.
-7. A stretch that has begun reaches its corner, on the street that was dealt. Leaving never gets a crew
-   a corner that playing `ka` wouldn't have.
+7. A stretch that has begun reaches its corner, on the street that was dealt. Leaving or stalling never
+   gets a crew a corner that playing `ka` wouldn't have.
+8. No drummer can hold up a moving float for longer than one turn.
 
 ## Other rules that a player would notice
 - The float only tips left and right. Every place around the top is on one of those sides.
@@ -34,6 +35,9 @@
   the last place to the first. Whenever someone climbs down, the drummer in the last place fills the gap.
 - With no lanterns left, the parade still goes on. After the shrine, `go` starts another with all 40.
 - A float is forgotten as soon as nobody is connected to it, even mid-stretch.
-- There's no clock on a turn. A player is disconnected after an hour without typing, once 64 KB of
-  their crew's output is waiting for them, or if their connection takes none of it for a minute.
+- A turn's time runs from its start, and only a phrase that's taken, or the drummer's leaving, ends it
+  early. When it runs out, they're told why and disconnected, and have left. They may connect again. A
+  phrase that arrives just then is played, or else the apprentice's is. A resting float has no clock.
+- A player is also disconnected after an hour without typing, once 64 KB of their crew's output is
+  waiting for them, or if their connection takes none of it for a minute.
 - Output may wait for the end of an overlong line.

@@ -34,6 +34,9 @@ pub const rules: Text = """
 pub const not_utf8: Text =
   "That line isn't UTF-8, so nobody heard it. Try again in plain letters.\n"
 
+pub const out_of_time: Text =
+  "Your time ran out, so an apprentice takes your sticks. You may connect again.\n"
+
 pub fn bad_phrase(problem: BadPhrase) -> Text {
   match problem {
     :unknown_syllable => "A drum can only say don, doko and ka. Nobody heard that. Try help.\n"

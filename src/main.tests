@@ -379,6 +379,9 @@ test "leavers' places stay taken, until they climb down from the last to the fir
   })
 }
 
+const out_of_time: Text =
+  "Your time ran out, so an apprentice takes your sticks. You may connect again.\n"
+
 test "a silent drummer doesn't stop the float for over three minutes" with scenarios {
   with_server(() => {
     gather(3)
@@ -386,7 +389,31 @@ test "a silent drummer doesn't stop the float for over three minutes" with scena
     _ = receive("Fox")
     wait(3m)
     expect receive("Fox").starts_with("Carp: KA  (1 right; drums so far: 2 left)\n")
-    expect write_bytes("Carp", "", 1s).is_closed()
+    last = write_bytes("Carp", "", 1s)
+    expect last.is_closed() and last.bytes().ends_with(out_of_time)
+
+    close("Carp")
+    _ = receive("Carp")
+    expect send("Carp", "join heron\n").contains("You're watching")
+  })
+}
+
+test "a phrase that arrives as time runs out is played, or else the apprentice's is"
+    with scenarios {
+  with_server(() => {
+    early = each(-20ms, -1ms, 0ms, 1ms, 20ms)
+    gather(3)
+    _ = send("Crane", "go\n")
+    catch_up(3)
+    began = now_ms()
+    _ = send("Crane", "ka\n")
+    _ = receive("Fox")
+    wait(3m - early - Duration.from_ms(now_ms() - began))
+    _ = simulate(only: [], () => write_bytes("Carp", "don\nlook\ngo\n", 1s))
+    heard = receive("Fox")
+    expect heard.count("Carp: DON ") + heard.count("Carp: KA ") == 1
+    expect heard.count("You're last, Fox") == 1 and not heard.contains("\nFox: ")
+    if early.abs() == 20ms { expect heard.contains("Carp: DON ") == (early > 0ms) }
   })
 }
 

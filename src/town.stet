@@ -1,9 +1,11 @@
 // The state that all connections share: every float, and what each drummer has yet to be sent.
 import shared_state { SharedState, Table, Tx, Visitor }
 import tasks
+import ./help
 import ./narration
 import ./parade { DrummerId, Letter, Parade }
 import ./phrase { Phrase }
+import ./turn_clock { TurnClock }
 
 const max_outbox_size = 64 << 10  // A drummer who falls further behind than this is disconnected.
 const output_added = tasks.Notify.new()
@@ -15,16 +17,18 @@ pub data Seat { float: Text, drummer: DrummerId }
 
 pub shared port Shared = SharedState<Town>
 
-// A float lasts only while someone is on it, so the limit on connections bounds both tables.
+// A float lasts only while someone is on it, so the limit on connections bounds every table.
 pub type Town {
   floats: Table<Text, Parade> = Table(),
   outboxes: Table<DrummerId, Outbox> = Table(),
+  clock: TurnClock = TurnClock.new(),
   next_id: Int = 0,
 }
 
 fn Town.visit_tables(edit self, edit visitor: Visitor) {
   @floats.visit(edit visitor)
   @outboxes.visit(edit visitor)
+  @clock.visit_tables(edit visitor)
 }
 
 pub fn new() -> SharedState<Town> { shared_state.new(Town {}, Town.visit_tables) }
@@ -38,10 +42,20 @@ pub fn Town.join(edit self, edit tx: Tx, float: Str) -> Seat {
   Seat { float, drummer }
 }
 
+// A drummer who runs out of time is off the float a little before their connection ends. Any move
+// that it makes in between is ignored.
+fn Town.is_aboard(self, seat: Seat) -> Bool {
+  @floats.get(seat.float) is some(parade) and parade.is_aboard(seat.drummer)
+}
+
 // A cleanup may run twice, so it's safe to leave a seat again.
 pub fn Town.leave(edit self, edit tx: Tx, seat: Seat) {
-  if not @outboxes.has(seat.drummer) { return }
   @outboxes.remove(seat.drummer)
+  @unseat(edit tx, seat)
+}
+
+fn Town.unseat(edit self, edit tx: Tx, seat: Seat) {
+  if not @is_aboard(seat) { return }
   letters = @floats.at_to_edit(seat.float).leave(seat.drummer)
   @follow_move(edit tx, seat.float, letters)
 }
@@ -49,18 +63,49 @@ pub fn Town.leave(edit self, edit tx: Tx, seat: Seat) {
 pub fn Town.go(edit self, edit tx: Tx, seat: Seat, seed: u64) {
   claim before Parade.go(_, passed) { passed == seed }
 
+  if not @is_aboard(seat) { return }
   letters = @floats.at_to_edit(seat.float).go(seed)
   @follow_move(edit tx, seat.float, letters)
 }
 
 pub fn Town.play(edit self, edit tx: Tx, seat: Seat, phrase: Phrase) {
+  if not @is_aboard(seat) { return }
   letters = @floats.at_to_edit(seat.float).play(seat.drummer, phrase)
   @follow_move(edit tx, seat.float, letters)
 }
 
 pub fn Town.look(edit self, edit tx: Tx, seat: Seat) {
+  if not @is_aboard(seat) { return }
   letters = @floats.at(seat.float).look(seat.drummer)
   @deliver(edit tx, letters)
+}
+
+// Runs beside the connections, so a turn ends on time whatever its drummer's task is waiting for.
+pub fn keep_time() {
+  loop {
+    pause = shared_state.read(Shared, town => town.clock.time_to_alarm(Clock.monotonic()))
+    if tasks.sleep(pause) is not :woke { return }
+    tasks.isolated(() => {
+      while shared_state.change(Shared, (town, tx) => town.ring_alarm(edit tx)) {}
+    }) catch why {
+      // The alarm is still due, and would hold up those of every other float.
+      Log.line("dropping a turn's alarm: {why}")
+      _ = shared_state.change(Shared, (town, _) => town.clock.take_due(Clock.monotonic()))
+    }
+  }
+}
+
+// Returns false if none was due.
+fn Town.ring_alarm(edit self, edit tx: Tx) -> Bool {
+  alarm = @clock.take_due(Clock.monotonic()) else return false
+  match alarm {
+    :time_up(float, drummer) => {
+      @post(edit tx, drummer, help.out_of_time, is_last: true)
+      @unseat(edit tx, Seat { float, drummer })
+    }
+  }
+
+  true
 }
 
 // Delivers a move's letters, and has apprentices play until it's the turn of someone who's aboard.
@@ -68,18 +113,21 @@ pub fn Town.look(edit self, edit tx: Tx, seat: Seat) {
 fn Town.follow_move(edit self, edit tx: Tx, float: Str, letters: [Letter]) {
   @deliver(edit tx, letters)
   while @floats.at_to_edit(float).stand_in() is some(more) { @deliver(edit tx, more) }
+  @clock.follow(float, @floats.at(float).whose_turn(), Clock.monotonic())
   if @floats.at(float).crew.is_empty() { @floats.remove(float) }
 }
 
 fn Town.deliver(edit self, edit tx: Tx, letters: [Letter]) {
-  for letter in letters {
-    edit outbox = @outboxes.get_to_edit(letter.to) else continue  // A leaver has none.
-    if outbox.is_last { continue }
-    text = narration.text(letter.notice)
-    outbox.is_last = outbox.text.size + text.size > max_outbox_size
-    outbox.text.add(if outbox.is_last { "You fell too far behind the parade.\n" } else { text })
-    tx.wake_all(output_added_for(letter.to))
-  }
+  for letter in letters { @post(edit tx, letter.to, narration.text(letter.notice)) }
+}
+
+fn Town.post(edit self, edit tx: Tx, to: DrummerId, text: Str, is_last: Bool = false) {
+  edit outbox = @outboxes.get_to_edit(to) else return  // A leaver has none.
+  if outbox.is_last { return }
+  is_full = outbox.text.size + text.size > max_outbox_size
+  outbox.is_last = is_last or is_full
+  outbox.text.add(if is_full { "You fell too far behind the parade.\n" } else { text })
+  tx.wake_all(output_added_for(to))
 }
 
 pub fn output_added_for(drummer: DrummerId) -> tasks.Notify { output_added.derive(Int(drummer)) }

@@ -135,3 +135,29 @@ test "a float keeps its lanterns while anyone is aboard, and starts afresh after
   _ = town.join(edit tx, "heron")
   expect town.floats.at("heron").progress == Progress { corner: 0, lanterns: 40 }
 }
+
+test "a drummer who has run out of time can't act on their float, or on the next of its name" {
+  var town = Town {}, tx = Tx.for_test()
+  seats = List.filled_by(4, _ => town.join(edit tx, "heron"))
+  town.go(edit tx, seats[0], 1)
+
+  // They're the first to play or the last, or they're followed by everyone and a new crew.
+  (late, is_forgotten) = each((0, false), (3, false), (0, true))
+  for seat in seats[..late] { town.play(edit tx, seat, Phrase { strokes: [:don] }) }
+  _ = tasks.sleep(3m)
+  expect town.ring_alarm(edit tx) and not town.ring_alarm(edit tx)
+  if is_forgotten {
+    for seat in seats[1..] { town.leave(edit tx, seat) }
+    for _ in 0..each(0, 3) { _ = town.join(edit tx, "heron") }
+  }
+
+  before = copy town.floats.get("heron")
+  town.play(edit tx, seats[late], Phrase { strokes: [:don] })
+  town.go(edit tx, seats[late], 2)
+  town.look(edit tx, seats[late])
+  outbox = town.take_outbox(seats[late].drummer)
+  expect outbox.is_last and outbox.text.ends_with(help.out_of_time)
+
+  town.leave(edit tx, seats[late])
+  expect town.floats.get("heron") == before and not town.outboxes.has(seats[late].drummer)
+}
