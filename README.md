@@ -11,6 +11,8 @@ street ahead. You can only warn each other by drumming, and every stroke rocks t
 Each player connects with any line-by-line client, such as `nc 127.0.0.1 9000` or telnet. To let other
 machines in, listen on `0.0.0.0:9000`. Nothing is encrypted or saved.
 
+A turn lasts three minutes at most. `--turn-seconds N` sets another length, from 1 to 600.
+
 ## Play it
 
 | Type | To |

@@ -16,20 +16,23 @@ pub const welcome: Text = """
   {how_to_join}
   """
 
-pub const rules: Text = """
-  Reach each corner leaning no more than 1 either way. The lean is the sum of:
-    turn   A left turn throws the tower right, and a right turn throws it left:
-           {words.swings()}.
-    tower  It already leans by up to 2.
-    wind   With four drummers or more, it may push 2.
-    crowd  With five drummers, it may shove 2.
-    drums  Every stroke pushes toward its drummer's side: {stroke_weights()}.
-  Each drummer is told one thing. In turn, play 1 to {max_strokes} syllables: don doko ka
-  The last drummer can only push one way, so leave them something to push back.
-  Each step of lean past 1 costs a lantern, and the parade always goes on.
-  Commands: join NAME, go, look (see your clue again), help, quit.
-
+pub fn rules(turn_length: Duration) -> Text {
   """
+    Reach each corner leaning no more than 1 either way. The lean is the sum of:
+      turn   A left turn throws the tower right, and a right turn throws it left:
+             {words.swings()}.
+      tower  It already leans by up to 2.
+      wind   With four drummers or more, it may push 2.
+      crowd  With five drummers, it may shove 2.
+      drums  Every stroke pushes toward its drummer's side: {stroke_weights()}.
+    Each drummer is told one thing. In turn, play 1 to {max_strokes} syllables: don doko ka
+    A turn lasts {words.duration(turn_length)} at most. Then an apprentice plays ka for you.
+    The last drummer can only push one way, so leave them something to push back.
+    Each step of lean past 1 costs a lantern, and the parade always goes on.
+    Commands: join NAME, go, look (see your clue again), help, quit.
+
+    """
+}
 
 pub const not_utf8: Text =
   "That line isn't UTF-8, so nobody heard it. Try again in plain letters.\n"

@@ -1,5 +1,5 @@
 // Part of this text is typed by hand and part is worked out. Both have to give README.md's numbers.
-expect rules.lines()[..10] == [
+expect rules(3m).lines()[..11] == [
   "Reach each corner leaning no more than 1 either way. The lean is the sum of:",
   "  turn   A left turn throws the tower right, and a right turn throws it left:",
   "         1 if uphill, 3 if level, 5 if downhill.",
@@ -8,6 +8,7 @@ expect rules.lines()[..10] == [
   "  crowd  With five drummers, it may shove 2.",
   "  drums  Every stroke pushes toward its drummer's side: ka=1 doko=2 don=3.",
   "Each drummer is told one thing. In turn, play 1 to 4 syllables: don doko ka",
+  "A turn lasts three minutes at most. Then an apprentice plays ka for you.",
   "The last drummer can only push one way, so leave them something to push back.",
   "Each step of lean past 1 costs a lantern, and the parade always goes on.",
 ]

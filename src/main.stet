@@ -1,4 +1,4 @@
-// float --listen HOST:PORT
+// float --listen HOST:PORT [--turn-seconds N]
 //
 // Serves Keep the Float Upright to players with a plain line-by-line client.
 
@@ -9,14 +9,17 @@ import server/listener
 import ./talk
 import ./town { Shared }
 
+type TurnSeconds = Int where 1 <= it <= 600
+
 data Options is cli.Cli {
-  listen: net.Address,  // where players connect
+  listen: net.Address,              // where players connect
+  turn_seconds: TurnSeconds = 180,  // how long a turn may last, from 1 to 600
 }
 
 // The exit code is 2 for a bad option, and 1 for any other failure.
 fn main() {
-  Options { listen: address } = cli.read<Options>("float")
-  with Shared = town.new() {
+  Options { listen: address, turn_seconds } = cli.read<Options>("float")
+  with Shared = town.new(Duration.from_seconds(turn_seconds)) {
     has_listened = listener.serve(
       address.host,
       address.port,

@@ -1,9 +1,19 @@
 // These tests run the real main on a simulated network and clock.
 import tasks
-import server/scenarios { checkpoint, close, wait, send_sigterm, write_bytes, write_bytes_until }
+import server/scenarios {
+  checkpoint, close, run_command, wait, send_sigterm, write_bytes, write_bytes_until,
+}
 
 fn with_server(scenario: fn()) {
   scenarios.run(main, settings: ["--listen", "127.0.0.1:8090"], scenario)
+}
+
+fn with_turns_of(seconds: Int, scenario: fn()) {
+  scenarios.run(
+    main,
+    settings: ["--listen", "127.0.0.1:8090", "--turn-seconds", "{seconds}"],
+    scenario,
+  )
 }
 
 // Sends text on the named connection, which stays open, and returns what arrives within a second.
@@ -483,6 +493,60 @@ test "whatever anyone does, a turn without a phrase ends three minutes after it 
 
     (_, ended) = listen_for(crewmate, "{staller}: KA ")
     expect (ended - began - 180_000).abs() < 200
+  })
+}
+
+fn expect_to_be_told_of_turns(length: Str) {
+  gather(3)
+  _ = receive("passer-by")
+  for (player, line) in [("passer-by", "help\n"), ("Carp", "help\n"), ("Crane", "go\n")] {
+    expect send(player, line).contains("A turn lasts {length} at most.")
+  }
+}
+
+test "the prompt and help give a turn as three minutes" with scenarios {
+  with_server(() => expect_to_be_told_of_turns("three minutes"))
+}
+
+test "the prompt and help give the length of turn that was set" with scenarios {
+  (seconds, length) = each((1, "1 second"), (600, "ten minutes"))
+  with_turns_of(seconds, () => expect_to_be_told_of_turns(length))
+}
+
+test "a turn's length has to be a whole number from 1 to 600" with scenarios {
+  scenarios.run(main, autostart: false, () => {
+    for length in ["0", "601", "soon", "-1", "1.5", "2s", "''", ""] {
+      expect run_command("--listen 127.0.0.1:8090 --turn-seconds {length}").exit_code == 2
+    }
+  })
+}
+
+test "a resting float has no clock, and a crew who all stall leave it to their watcher"
+    with scenarios {
+  with_turns_of(1, () => {
+    gather(3)
+    _ = receive("watcher")
+    wait(3s)
+    expect players[..3].all(player => receive(player) == "")
+
+    began = now_ms()
+    _ = send("Crane", "go\n")
+    expect send("watcher", "join heron\n").starts_with("You are Hare")
+    (seen, ended) = listen_for("watcher", "Waiting for 2 more")
+    expect (ended - began - 3000).abs() < 200
+    expect seen.count(": KA ") == 3 and seen.contains("Fox: KA  (1 left; drums so far: 1 left)\n")
+    expect apprentice_lines(seen).size == 3
+    expect seen.ends_with(
+      "You are Crane, at the front left of the float.\nWaiting for 2 more to join this float.\n"
+    )
+
+    lanterns = seen.cut_text("which leaves ").1?.cut('.').0 else "40"
+    for player in ["second", "third"] {
+      _ = receive(player)
+      _ = send(player, "join heron\n")
+    }
+
+    expect send("watcher", "go\n").contains("Eel Market (2 of 8), {lanterns} lanterns lit")
   })
 }
 

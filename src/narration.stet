@@ -8,7 +8,7 @@ import ./route { Progress, all_lanterns, corners, legs }
 import ./stretch { Outcome, Part, Play, View, drum_push, is_upright }
 import ./words { lanterns, steps }
 
-pub fn text(notice: Notice) -> Text {
+pub fn text(notice: Notice, turn_length: Duration) -> Text {
   match notice {
     :seated(place) => "You are {place.title}, at the {place.spot} of the float.\n"
     :joined(place) => "{place.title} climbs up to the {place.spot}.\n"
@@ -19,7 +19,7 @@ pub fn text(notice: Notice) -> Text {
     :told(view) => told(view)
     :watching => "You're watching this stretch, and will drum in the next.\n\n"
     :played(plays) => played(plays)
-    :your_turn(view) => your_turn(view)
+    :your_turn(view) => your_turn(view, turn_length)
     :waiting_for(place) => "{place.title} lifts the sticks...\n"
     :turned(outcome, before, after) => turned(outcome, before, after)
   }
@@ -66,7 +66,7 @@ table crowd_hears(weight: Int) -> Str {
   else    => ""
 }
 
-fn your_turn(view: View) -> Text {
+fn your_turn(view: View, turn_length: Duration) -> Text {
   is_last = view.plays.size + 1 == view.parts.size
   call = if is_last {
     "You're last, {view.place.title}: balance it!"
@@ -75,6 +75,7 @@ fn your_turn(view: View) -> Text {
   }
 
   "> {call}\n  Play 1 to {max_strokes} syllables. They push {view.place.side.name}: {stroke_weights()}.\n"
+    + "  A turn lasts {words.duration(turn_length)} at most.\n"
 }
 
 pub fn stroke_weights() -> Text {

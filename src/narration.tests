@@ -18,7 +18,7 @@ fn sample_plays() -> List<Play> {
   ]
 }
 
-expect text(:set_off(Progress { corner: 1, lanterns: 1 }, sample_parts())) == """
+expect text(:set_off(Progress { corner: 1, lanterns: 1 }, sample_parts()), 3m) == """
 
   === Eel Market (2 of 8), 1 lantern lit ===
   Grill smoke rolls over the top deck.
@@ -40,7 +40,7 @@ test "every corner has the crowd's call, and the last has a verdict" {
   street = Street { slope: :level, turn, tilt: 0 }
   before = Progress { corner }
   outcome = Outcome { street, parts: sample_parts(), plays: sample_plays(), lean }
-  shown = text(:turned(outcome, before, before.after_corner(lean)))
+  shown = text(:turned(outcome, before, before.after_corner(lean)), 3m)
   expect shown.contains(call)
   expect shown.contains(cheers[corner]) == (lean == 0)
     and shown.contains(gasps[corner]) == (lean != 0)
@@ -62,9 +62,9 @@ test "each drummer is told where they stand, and which way their strokes push" {
     (Place.hare, "Hare", "back right", "right"),
     (Place.turtle, "Turtle", "middle left", "left"),
   )
-  expect text(:seated(place)) == "You are {name}, at the {spot} of the float.\n"
-  expect text(:joined(place)) == "{name} climbs up to the {spot}.\n"
-  expect text(:waiting_for(place)) == "{name} lifts the sticks...\n"
+  expect text(:seated(place), 3m) == "You are {name}, at the {spot} of the float.\n"
+  expect text(:joined(place), 3m) == "{name} climbs up to the {spot}.\n"
+  expect text(:waiting_for(place), 3m) == "{name} lifts the sticks...\n"
 
   (heard, call) = each(
     (0, "Your turn, {name}."),
@@ -72,12 +72,13 @@ test "each drummer is told where they stand, and which way their strokes push" {
     (2, "You're last, {name}: balance it!"),
   )
   view = View { place, clue: :tilt(0), parts: sample_parts(), plays: copy sample_plays()[..heard] }
-  expect text(:your_turn(view))
+  expect text(:your_turn(view), 3m)
     == "> {call}\n  Play 1 to 4 syllables. They push {side}: ka=1 doko=2 don=3.\n"
+      + "  A turn lasts three minutes at most.\n"
 }
 
 fn briefing_about(clue: Clue) -> Text {
-  text(:told(View { place: :fox, clue, parts: sample_parts(), plays: [] }))
+  text(:told(View { place: :fox, clue, parts: sample_parts(), plays: [] }), 3m)
 }
 
 expect briefing_about(:tilt(1)) == "Only you know: the tower already leans 1 right.\n\n"
@@ -88,17 +89,17 @@ expect briefing_about(:slope(:uphill)).lines() == [
   "",
 ]
 
-expect text(:watching) == "You're watching this stretch, and will drum in the next.\n\n"
-expect text(:moved(:hare, :fox)) == "Hare moves to the back left, and is Fox from now on.\n"
+expect text(:watching, 3m) == "You're watching this stretch, and will drum in the next.\n\n"
+expect text(:moved(:hare, :fox), 3m) == "Hare moves to the back left, and is Fox from now on.\n"
 
-expect text(:resting(4, Progress { corner: 1 }))
+expect text(:resting(4, Progress { corner: 1 }), 3m)
   == "> 4 aboard. Anyone can type go to start down Eel Market.\n"
 
 test "a corner shows the picture, the reveal and the lanterns that it cost" {
   street = Street { slope: :downhill, turn: :right, tilt: -1 }
   outcome = Outcome { street, parts: sample_parts(), plays: sample_plays(), lean: -3 }
   before = Progress { corner: 7, lanterns: 33 }
-  expect text(:turned(outcome, before, Progress { corner: 8, lanterns: 31 })) == """
+  expect text(:turned(outcome, before, Progress { corner: 8, lanterns: 31 }), 3m) == """
 
     --- The corner! ---
     {picture.draw(-3, [:crane, :carp, :fox], 31, 2)}What everybody knew:

@@ -44,7 +44,7 @@ fn board(edit connection: Connection) -> Rider? {
 
         return Rider { seat }
       }
-      :help => connection.send(help.rules)
+      :help => connection.send(rules())
       :quit => return none
       :nothing => {}
     }
@@ -80,11 +80,15 @@ fn obey(typed: Command, seat: Seat) -> Text {
     :play(phrase) => shared_state.change(Shared, (town, tx) => town.play(edit tx, seat, phrase))
     :look => shared_state.change(Shared, (town, tx) => town.look(edit tx, seat))
     :join(_) => return "You're already on a float.\n"
-    :help => return help.rules
+    :help => return rules()
     :quit | :nothing => {}
   }
 
   ""
+}
+
+fn rules() -> Text {
+  help.rules(shared_state.read(Shared, town => town.turn_length()))
 }
 
 // Returns none if there's output to send first.

@@ -21,7 +21,7 @@ pub shared port Shared = SharedState<Town>
 pub type Town {
   floats: Table<Text, Parade> = Table(),
   outboxes: Table<DrummerId, Outbox> = Table(),
-  clock: TurnClock = TurnClock.new(),
+  clock: TurnClock,
   next_id: Int = 0,
 }
 
@@ -31,7 +31,11 @@ fn Town.visit_tables(edit self, edit visitor: Visitor) {
   @clock.visit_tables(edit visitor)
 }
 
-pub fn new() -> SharedState<Town> { shared_state.new(Town {}, Town.visit_tables) }
+pub fn new(turn_length: Duration) -> SharedState<Town> {
+  shared_state.new(Town { clock: TurnClock.new(turn_length) }, Town.visit_tables)
+}
+
+pub fn Town.turn_length(self) -> Duration { @clock.turn_length }
 
 pub fn Town.join(edit self, edit tx: Tx, float: Str) -> Seat {
   drummer = DrummerId(@next_id)
@@ -118,7 +122,9 @@ fn Town.follow_move(edit self, edit tx: Tx, float: Str, letters: [Letter]) {
 }
 
 fn Town.deliver(edit self, edit tx: Tx, letters: [Letter]) {
-  for letter in letters { @post(edit tx, letter.to, narration.text(letter.notice)) }
+  for letter in letters {
+    @post(edit tx, letter.to, narration.text(letter.notice, @turn_length()))
+  }
 }
 
 fn Town.post(edit self, edit tx: Tx, to: DrummerId, text: Str, is_last: Bool = false) {

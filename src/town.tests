@@ -1,7 +1,9 @@
 import ./route { Progress }
 
+fn empty_town() -> Town { Town { clock: TurnClock.new(3m) } }
+
 test "floats are kept apart" {
-  var town = Town {}, tx = Tx.for_test()
+  var town = empty_town(), tx = Tx.for_test()
   first = town.join(edit tx, "heron")
   _ = town.take_outbox(first.drummer)
 
@@ -14,7 +16,7 @@ test "floats are kept apart" {
 }
 
 test "a float goes when its last drummer does, and leaving twice does no harm" {
-  var town = Town {}, tx = Tx.for_test()
+  var town = empty_town(), tx = Tx.for_test()
   first = town.join(edit tx, "heron")
   second = town.join(edit tx, "heron")
   town.leave(edit tx, first)
@@ -26,7 +28,7 @@ test "a float goes when its last drummer does, and leaving twice does no harm" {
 }
 
 test "a moving float is forgotten as soon as everyone has left it, in any order" {
-  var town = Town {}, tx = Tx.for_test()
+  var town = empty_town(), tx = Tx.for_test()
   var seats = List.filled_by(3, _ => town.join(edit tx, "heron"))
   town.go(edit tx, seats[0], 1)
   seats.push(town.join(edit tx, "heron"))
@@ -39,7 +41,7 @@ test "a moving float is forgotten as soon as everyone has left it, in any order"
 }
 
 test "a drummer who never reads is cut off" {
-  var town = Town {}, tx = Tx.for_test()
+  var town = empty_town(), tx = Tx.for_test()
   seat = town.join(edit tx, "heron")
   for _ in 0..1000 { town.look(edit tx, seat) }
   outbox = town.take_outbox(seat.drummer)
@@ -56,7 +58,7 @@ type Step = come_or_leave(Name) | go(seed: u64) | look | play(Phrase)
 test "an outbox has its drummer's letters, in order, and nobody else's" (
   steps: List<(Player, Step)>,
 ) {
-  var town = Town {}, tx = Tx.for_test()
+  var town = empty_town(), tx = Tx.for_test()
   var parades = Map<Text, Parade>(), seats = Map<Player, Seat>(), owed = Map<DrummerId, Text>()
   var opening = List<(Player, Step)>()
   for player in 0..6 { opening.push((player, :come_or_leave(Name.all[player % 2]))) }
@@ -101,7 +103,7 @@ test "an outbox has its drummer's letters, in order, and nobody else's" (
 
     // Only the player who acted reads, so the others' letters pile up.
     for letter in letters {
-      owed.get_or_insert(letter.to, "").add(narration.text(letter.notice))
+      owed.get_or_insert(letter.to, "").add(narration.text(letter.notice, 3m))
     }
 
     for _, seat in seats {
@@ -116,7 +118,7 @@ test "an outbox has its drummer's letters, in order, and nobody else's" (
 }
 
 test "a float keeps its lanterns while anyone is aboard, and starts afresh after that" {
-  var town = Town {}, tx = Tx.for_test()
+  var town = empty_town(), tx = Tx.for_test()
   seats = List.filled_by(3, _ => town.join(edit tx, "heron"))
   town.go(edit tx, seats[0], 1)
   for at, seat in seats {
@@ -137,7 +139,7 @@ test "a float keeps its lanterns while anyone is aboard, and starts afresh after
 }
 
 test "a drummer who has run out of time can't act on their float, or on the next of its name" {
-  var town = Town {}, tx = Tx.for_test()
+  var town = empty_town(), tx = Tx.for_test()
   seats = List.filled_by(4, _ => town.join(edit tx, "heron"))
   town.go(edit tx, seats[0], 1)
 

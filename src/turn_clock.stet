@@ -2,16 +2,18 @@
 import shared_state { KeyQueue, Table, Visitor }
 import ./parade { DrummerId }
 
-const turn_length = 3m
-
 data Turn { drummer: DrummerId, began: MonotonicTime }
 
 pub type Alarm = time_up(float: Text, drummer: DrummerId)
 
 // Every turn is as long as every other, so they run out in the order in which they began.
-pub type TurnClock { turns: Table<Text, Turn> = Table(), to_end: KeyQueue<Text> = KeyQueue() }
+pub type TurnClock {
+  pub readonly turn_length: Duration,
+  turns: Table<Text, Turn> = Table(),
+  to_end: KeyQueue<Text> = KeyQueue(),
+}
 
-pub fn TurnClock.new() -> TurnClock { TurnClock {} }
+pub fn TurnClock.new(turn_length: Duration) -> TurnClock { TurnClock { turn_length } }
 
 pub fn TurnClock.visit_tables(edit self, edit visitor: Visitor) {
   @turns.visit(edit visitor)
@@ -33,7 +35,7 @@ pub fn TurnClock.follow(edit self, float: Str, whose_turn: DrummerId?, now: Mono
 // Returns none if no alarm is due. Each is only returned once.
 pub fn TurnClock.take_due(edit self, now: MonotonicTime) -> Alarm? {
   float = try @to_end.first()
-  if now < @turns.at(float).began + turn_length { return none }
+  if now < @turns.at(float).began + @turn_length { return none }
   @to_end.remove(float)
   :time_up(float, @turns.at(float).drummer)
 }
@@ -41,5 +43,5 @@ pub fn TurnClock.take_due(edit self, now: MonotonicTime) -> Alarm? {
 // No alarm is due any sooner than this, even for a turn that hasn't begun yet.
 pub fn TurnClock.time_to_alarm(self, now: MonotonicTime) -> Duration {
   began = if @to_end.first() is some(float) { @turns.at(float).began } else { now }
-  began + turn_length - now
+  began + @turn_length - now
 }

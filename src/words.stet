@@ -8,6 +8,17 @@ pub fn steps(amount: Int) -> Text {
 
 pub fn lanterns(count: Int) -> Text { count.with_noun("lantern", "lanterns") }
 
+const one_to_ten: List<Text> = [
+  "one", "two", "three", "four", "five", "six", "seven", "eight", "nine", "ten",
+]
+
+// Words the length of a turn, as in "three minutes" or "90 seconds".
+pub fn duration(length: Duration) -> Text {
+  seconds = length.seconds()
+  if seconds % 60 != 0 { return seconds.with_noun("second", "seconds") }
+  "{one_to_ten[seconds / 60 - 1]} {if seconds == 60 { "minute" } else { "minutes" }}"
+}
+
 pub table topic(about: Topic) -> Str {
   :slope => "which way the street slopes"
   :turn  => "where the haulers will turn"

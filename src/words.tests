@@ -38,3 +38,11 @@ test topic {
   :wind  => "how the wind blows"
   :crowd => "where the crowd will shove"
 }
+
+test duration {
+  1s   => "1 second"
+  90s  => "90 seconds"
+  60s  => "one minute"
+  180s => "three minutes"
+  600s => "ten minutes"
+}
