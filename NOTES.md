@@ -35,7 +35,8 @@
   the last place to the first. Whenever someone climbs down, the drummer in the last place fills the gap.
 - With no lanterns left, the parade still goes on. After the shrine, `go` starts another with all 40.
 - A float is forgotten as soon as nobody is connected to it, even mid-stretch.
-- The prompt for a turn, and `help`, say how long a turn is.
+- The prompt for a turn, and `help`, say how long a turn is. That drummer alone is warned, once, when
+  three quarters of it have gone.
 - A turn's time runs from its start, and only a phrase that's taken, or the drummer's leaving, ends it
   early. When it runs out, they're told why and disconnected, and have left. They may connect again. A
   phrase that arrives just then is played, or else the apprentice's is. A resting float has no clock.

@@ -37,6 +37,8 @@ pub fn rules(turn_length: Duration) -> Text {
 pub const not_utf8: Text =
   "That line isn't UTF-8, so nobody heard it. Try again in plain letters.\n"
 
+pub const hurry: Text = "> Only a quarter of your turn is left. Play, or an apprentice will.\n"
+
 pub const out_of_time: Text =
   "Your time ran out, so an apprentice takes your sticks. You may connect again.\n"
 

@@ -389,6 +389,8 @@ test "leavers' places stay taken, until they climb down from the last to the fir
   })
 }
 
+const hurry: Text = "> Only a quarter of your turn is left. Play, or an apprentice will.\n"
+
 const out_of_time: Text =
   "Your time ran out, so an apprentice takes your sticks. You may connect again.\n"
 
@@ -400,7 +402,7 @@ test "a silent drummer doesn't stop the float for over three minutes" with scena
     wait(3m)
     expect receive("Fox").starts_with("Carp: KA  (1 right; drums so far: 2 left)\n")
     last = write_bytes("Carp", "", 1s)
-    expect last.is_closed() and last.bytes().ends_with(out_of_time)
+    expect last.is_closed() and last.bytes().ends_with(hurry + out_of_time)
 
     close("Carp")
     _ = receive("Carp")
@@ -428,6 +430,9 @@ test "a phrase that arrives as time runs out is played, or else the apprentice's
 }
 
 fn now_ms() -> Int { checkpoint().at }
+
+// A scene's read returns about 150 ms after the last of a reply has arrived.
+fn is_on_time(elapsed_ms: Int, due_ms: Int) -> Bool { due_ms <= elapsed_ms < due_ms + 200 }
 
 // Returns all that a player is sent until `text` arrives, and the time when it does.
 fn listen_for(player: Str, text: Str) -> (Text, Int) {
@@ -496,6 +501,35 @@ test "whatever anyone does, a turn without a phrase ends three minutes after it 
   })
 }
 
+test "a drummer who keeps typing is warned alone, and the next gets a whole turn" with scenarios {
+  with_turns_of(2, () => {
+    gather(3)
+    _ = receive("watcher")
+    began = now_ms()
+    _ = send("Crane", "go\n")
+    expect send("watcher", "join heron\n").contains("You're watching")
+    close("watcher")
+
+    var warned_at = List<Int>()
+    while now_ms() - began < 1800 {
+      for line in ["look\n", "help\n", "left\n"] {
+        reply = send("Crane", line)
+        for _ in 0..reply.count(hurry) { warned_at.push(now_ms() - began) }
+      }
+    }
+
+    expect warned_at.size == 1 and is_on_time(warned_at[0], 1500)
+    (heard, ended) = listen_for("Carp", "Crane: KA ")
+    expect is_on_time(ended - began, 2000) and not heard.contains(hurry)
+    last = write_bytes("Crane", "", 1s)
+    expect last.is_closed() and last.bytes().utf8_lossy() == out_of_time
+
+    wait(1500ms - Duration.from_ms(now_ms() - ended))
+    expect send("Carp", "don\n").contains("Carp: DON  (3 right; drums so far: 2 right)")
+    expect not receive("Fox").contains(hurry)
+  })
+}
+
 fn expect_to_be_told_of_turns(length: Str) {
   gather(3)
   _ = receive("passer-by")
@@ -533,7 +567,7 @@ test "a resting float has no clock, and a crew who all stall leave it to their w
     _ = send("Crane", "go\n")
     expect send("watcher", "join heron\n").starts_with("You are Hare")
     (seen, ended) = listen_for("watcher", "Waiting for 2 more")
-    expect (ended - began - 3000).abs() < 200
+    expect is_on_time(ended - began, 3000)
     expect seen.count(": KA ") == 3 and seen.contains("Fox: KA  (1 left; drums so far: 1 left)\n")
     expect apprentice_lines(seen).size == 3
     expect seen.ends_with(

@@ -103,6 +103,7 @@ pub fn keep_time() {
 fn Town.ring_alarm(edit self, edit tx: Tx) -> Bool {
   alarm = @clock.take_due(Clock.monotonic()) else return false
   match alarm {
+    :warning(drummer) => @post(edit tx, drummer, help.hurry)
     :time_up(float, drummer) => {
       @post(edit tx, drummer, help.out_of_time, is_last: true)
       @unseat(edit tx, Seat { float, drummer })

@@ -38,6 +38,8 @@ test "a moving float is forgotten as soon as everyone has left it, in any order"
   }
 
   expect town.floats.is_empty() and town.outboxes.is_empty()
+  _ = tasks.sleep(3m)
+  expect not town.ring_alarm(edit tx)
 }
 
 test "a drummer who never reads is cut off" {
@@ -147,7 +149,7 @@ test "a drummer who has run out of time can't act on their float, or on the next
   (late, is_forgotten) = each((0, false), (3, false), (0, true))
   for seat in seats[..late] { town.play(edit tx, seat, Phrase { strokes: [:don] }) }
   _ = tasks.sleep(3m)
-  expect town.ring_alarm(edit tx) and not town.ring_alarm(edit tx)
+  expect List.filled_by(3, _ => town.ring_alarm(edit tx)) == [true, true, false]
   if is_forgotten {
     for seat in seats[1..] { town.leave(edit tx, seat) }
     for _ in 0..each(0, 3) { _ = town.join(edit tx, "heron") }
