@@ -42,4 +42,4 @@
   phrase that arrives just then is played, or else the apprentice's is. A resting float has no clock.
 - A player is also disconnected after an hour without typing, once 64 KB of their crew's output is
   waiting for them, or if their connection takes none of it for a minute.
-- Output may wait for the end of an overlong line.
+- Output may wait for the end of an overlong line, but being disconnected doesn't.

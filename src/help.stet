@@ -34,6 +34,8 @@ pub fn rules(turn_length: Duration) -> Text {
     """
 }
 
+pub const too_long: Text = "That line is too long. Nobody heard it.\n"
+
 pub const not_utf8: Text =
   "That line isn't UTF-8, so nobody heard it. Try again in plain letters.\n"
 

@@ -530,6 +530,29 @@ test "a drummer who keeps typing is warned alone, and the next gets a whole turn
   })
 }
 
+test "a drummer whose line never ends is told why and disconnected, on time" with scenarios {
+  with_turns_of(2, () => {
+    gather(3)
+    began = now_ms()
+    _ = send("Crane", "go\n")
+    expect send("Crane", "x".repeat(each(300, 50_000))) == ""
+    (_, ended) = listen_for("Carp", "Crane: KA ")
+    expect is_on_time(ended - began, 2000)
+    last = write_bytes("Crane", "", 1s)
+    expect last.is_closed() and last.bytes().utf8_lossy() == hurry + out_of_time
+  })
+}
+
+test "no part of a long line is taken as a phrase, however it's split" with scenarios {
+  with_server(() => {
+    gather(3)
+    _ = send("Crane", "go\n")
+    expect send("Crane", " ".repeat(each(258, 600))) == ""
+    expect send("Crane", "{each("", "don", "don\r", "don".pad_start(300))}\ndoko\n")
+      .starts_with("That line is too long. Nobody heard it.\nCrane: DOKO ")
+  })
+}
+
 fn expect_to_be_told_of_turns(length: Str) {
   gather(3)
   _ = receive("passer-by")

@@ -33,7 +33,12 @@ pub fn handle_connection(edit connection: Connection) {
 fn board(edit connection: Connection) -> Rider? {
   loop {
     connection.mark_idle()
-    line = connection.read_line(max_line_size) catch :too_long { refuse_long_line(edit connection) }
+    line = connection.read_line(max_line_size) catch :too_long {
+      connection.skip_line()
+      connection.send(help.too_long)
+      continue
+    }
+
     match understand(edit connection, line) {
       :join("") | :go | :play(_) | :look => connection.send(help.how_to_join)
       :join(float) => {
@@ -91,22 +96,38 @@ fn rules() -> Text {
   help.rules(shared_state.read(Shared, town => town.turn_length()))
 }
 
-// Returns none if there's output to send first.
+// Returns none if there's output to send first, or if the line was too long.
 fn read_line_or_wake(edit connection: Connection, seat: Seat) -> List<u8>? {
   connection.read_line_or(
     max_line_size,
     town.output_added_for(seat.drummer),
     () => shared_state.read(Shared, town => town.has_output(seat.drummer)),
   ) catch :too_long {
-    refuse_long_line(edit connection)
+    if skip_line_unless_cut_off(edit connection, seat) { connection.send(help.too_long) }
+    none
   }
 }
 
-// Returns a blank line to stand in for it.
-fn refuse_long_line(edit connection: Connection) -> List<u8> {
-  connection.skip_line()
-  connection.send("That line is too long. Nobody heard it.\n")
-  []
+// Returns false if the player is to be disconnected before their line has ended.
+fn skip_line_unless_cut_off(edit connection: Connection, seat: Seat) -> Bool {
+  while not is_cut_off(seat) {
+    connection.skip(connection.buffered().find_or_end('\n'))
+    rest = connection.read_line_or(
+      max_line_size,
+      town.output_added_for(seat.drummer),
+      () => is_cut_off(seat),
+    ) catch :too_long {
+      none
+    }
+
+    if rest is not none { return true }
+  }
+
+  false
+}
+
+fn is_cut_off(seat: Seat) -> Bool {
+  shared_state.read(Shared, town => town.is_cut_off(seat.drummer))
 }
 
 // People make typos, so a bad line is explained, and the connection stays open.
