@@ -655,6 +655,20 @@ test "a float's name reaches nobody, however it's typed" with scenarios {
   })
 }
 
+test "a stray space or tab in a name doesn't split the crew" with scenarios {
+  with_server(() => {
+    for (player, name, place) in [
+      ("first", "night heron", "Crane"),
+      ("second", "Night  Heron", "Carp"),
+      ("third", "night\theron", "Fox"),
+      ("stranger", "nightheron", "Crane"),
+    ] {
+      _ = receive(player)
+      expect send(player, "join {name}\n").starts_with("You are {place},")
+    }
+  })
+}
+
 test "strangers whose terminals don't send UTF-8 aren't put on one float" with scenarios {
   with_server(() => {
     for player in ["festival", "heron"] { _ = receive(player) }
