@@ -8,13 +8,20 @@ pub type Command = join(float: Text) | go | play(Phrase) | look | help | quit | 
 pub fn parse(line: Str) -> Command fails BadPhrase {
   match line.lower_ascii().words().list() {
     [] => :nothing
-    ["join", ..] => :join(unicode.name_key(line.trim()["join".size..]))
+    ["join", ..] => :join(float_name(line.trim()["join".size..]))
     ["go"] => :go
     ["look"] => :look
     ["help"] | ["?"] => :help
     ["quit"] => :quit
     else => :play(phrase.parse(line))
   }
+}
+
+const blanks = ascii_set(" \t")
+
+// Nobody is shown a name, so friends couldn't see a difference in its case or its spacing.
+fn float_name(typed: Str) -> Text {
+  unicode.name_key(typed).split_in(blanks).filter(word => not word.is_empty()).join(" ")
 }
 
 expect parse(" Join  Night Heron ") == :join("night heron")

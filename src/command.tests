@@ -1,7 +1,7 @@
 type Word = night | heron | nightheron
 type Blank = space | tab
 
-fn blanks(run: [Blank]) -> Text {
+fn spacing(run: [Blank]) -> Text {
   run.map(blank => Text(if blank is :tab { "\t" } else { " " })).join("")
 }
 
@@ -9,7 +9,8 @@ test "a name is its words, whatever spaces and tabs are around them" (
   words: List<(Blank, List<Blank>, Word)>,
   trailing: List<Blank>,
 ) {
-  typed = words.map(((first, more, word)) => "{blanks([first])}{blanks(more)}{word.name}").join("")
+  typed =
+    words.map(((first, more, word)) => "{spacing([first])}{spacing(more)}{word.name}").join("")
   name = words.map(((_, _, word)) => Text(word.name)).join(" ")
-  expect parse("join{typed}{blanks(trailing)}") == :join(name)
+  expect parse("join{typed}{spacing(trailing)}") == :join(name)
 }
