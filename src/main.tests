@@ -630,6 +630,18 @@ test "hearing the crew doesn't count as typing" with scenarios {
   })
 }
 
+test "the hour without typing also runs in the middle of a long line" with scenarios {
+  with_server(() => {
+    gather(3)
+    _ = send("Carp", "x".repeat(300))
+    wait(59m)
+    _ = send("Crane", "quit\n")
+    expect not write_bytes("Carp", "", 1s).is_closed()
+    wait(2m)
+    expect receive("Carp").ends_with("You've been quiet for an hour, and are helped down.\n")
+  })
+}
+
 test "a line can have 256 bytes and no more, aboard or not" with scenarios {
   with_server(() => {
     too_long = "That line is too long. Nobody heard it.\n"
