@@ -22,7 +22,7 @@
 - Pauses aren't chat, so phrases sound when they're played, and not on a fixed beat.
 - Drummers are named for their places, since a chosen name could carry chat. A float's name is never
   shown. Its case doesn't matter, and any run of spaces and tabs inside it counts as one space. Other
-  blanks, such as a full-width space, count as letters there.
+  blanks, such as a full-width space, are kept as typed.
 - The order of play moves on by one place at each corner. Who is told about what is shuffled, and
   everyone sees it.
 - A line that's out of turn, isn't a phrase, isn't UTF-8 or is over 256 bytes is refused, and only its

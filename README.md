@@ -22,6 +22,9 @@ A turn lasts three minutes at most. `--turn-seconds N` sets another length, from
 | `don doko ka` | Drum a phrase of one to four syllables, in your turn. |
 | `look`, `help`, `quit` | See your clue again, read the rules, or leave. |
 
+A stretch that has begun always reaches its corner. If you leave before you've played, or run out of time
+and are disconnected, an apprentice plays one `ka` for you. Your crew only finds out at the corner.
+
 There's no vote to remove anyone. A crew with an unwelcome stranger picks another name.
 
 Crane, Fox and Turtle stand on the left, and Carp and Hare on the right. On each of the route's eight
@@ -56,38 +59,49 @@ Proved, for every street, phrase and order of moves:
   who is told about what as given, and says nothing about timing.
 - **Watchers are silent.** A moving float's drummers are sent nothing when someone joins, or when a
   watcher leaves.
+- **Leaving dodges nothing.** A moving float keeps its street and every phrase until its corner, which is
+  the only way for a stretch to end. An apprentice can play in a leaver's turn and no other, and the
+  corner is judged as if the leaver had played `ka`.
+- **Leavers go unseen.** A drummer who leaves mid-stretch keeps their place, and no letter is sent. Until
+  the last phrase, everyone's letters are the same as if they had stayed and played `ka`.
 - **Each deal is seeded** with 64 fresh bits from the system's random source.
 - **Nobody can manage alone.** Whatever your clue, any one choice of the whole crew's phrases spills on
   some street that fits it. The crew also spills on some street if nobody listens to anybody.
-- **A spill costs only lanterns.** A corner takes the number given above, and the float moves on with the
-  same crew whatever the lean. Nothing else changes a float's lanterns, until `go` starts a new parade
-  after the shrine. Three drummers can always start a resting float.
+- **A spill costs only lanterns.** A corner takes the number given above, and the float moves on with
+  everyone who hasn't left, whatever the lean. Nothing else changes a float's lanterns, until `go` starts
+  a new parade after the shrine. Three drummers can always start a resting float.
 
 These are about moves that finish. That none of them panics is only tested, and a panic would drop that
-move and its player's connection.
+move and its player's connection. One as a turn runs out would leave that turn without a clock.
 
 Tested on all 171,180 possible deals: every street can be survived by a crew who all play. One drum
 language does it, with each drummer using only their own clue and what they've heard. It's in
 src/language.tests (a spoiler).
 
-Checked as the server runs: a phrase has one to four strokes, and nobody joins a float twice, or looks
-or drums on one that they aren't on.
+Checked as the server runs: a phrase has one to four strokes, nobody joins a float twice, a move by someone
+who isn't aboard is ignored, and nothing but `ka` is played from a leaver's place.
 
 Only tested:
 - That a seed turns into an unpredictable deal: every street comes up, the topics are shuffled, and
   with three drummers every street comes up with every shuffle. The exact odds aren't checked.
-- Who takes a leaver's place, what the crew is told about who came and went, and the reason given for a
-  refusal. Every letter and refusal is compared with a plain model, in src/model.tests.
+- Who takes a leaver's place, what the crew is told about who came and went and about apprentices, and
+  the reason given for a refusal. Every letter and refusal is compared with a plain model, in
+  src/model.tests.
+- That the town has an apprentice play as soon as it's a leaver's turn.
+- The turn clock: that a turn ends on time whatever anyone does, that its drummer is warned, told why and
+  disconnected, and that a phrase at the last moment is never played along with the apprentice's.
+  test/stall.stet has 40 full crews stall at once on the built server.
 - That the town keeps each float and its lanterns while anyone is aboard, that a move goes to its
   player's own float, and that each letter reaches its own player and nobody else.
 - That the text and the picture say what the letters do. Every clue is checked word for word.
 - That nothing typed can be used as chat. A letter can't hold text, and tests check that a refused line
   reaches nobody.
-- Reading commands, races, long lines, and silent or slow clients. test/run.stet plays 40 full crews at
+- Reading commands and names, races, long lines, and silent or slow clients. test/run.stet plays 40 full crews at
   once on the built server.
 
 ## The code
 
 In src/, `phrase`, `place`, `street`, `stretch`, `route` and `parade` are the rules, and `fairness` and
 `secrecy` have proofs about them. `narration`, `recap`, `picture`, `words` and `help` write the text.
-`town` holds all the floats, `talk` and `command` serve a connection, and `main` starts the server.
+`town` holds all the floats, `turn_clock` times their turns, `talk` and `command` serve a connection, and
+`main` starts the server.

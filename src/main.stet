@@ -13,7 +13,7 @@ type TurnSeconds = Int where 1 <= it <= 600
 
 data Options is cli.Cli {
   listen: net.Address,              // where players connect
-  turn_seconds: TurnSeconds = 180,  // how long a turn may last, from 1 to 600
+  turn_seconds: TurnSeconds = 180,  // how long a turn may last
 }
 
 // The exit code is 2 for a bad option, and 1 for any other failure.
