@@ -13,6 +13,11 @@
 7. A stretch that has begun reaches its corner, on the street that was dealt. Leaving or stalling never
    gets a crew a corner that playing `ka` wouldn't have.
 8. No drummer can hold up a moving float for longer than one turn.
+9. Every entry in a phrase book is a phrase that a drummer on that float really played, under the clue
+   that they really had, and a reveal has already shown both.
+10. Until the corner, nothing that the book or a reminder shows me depends on anyone else's clue, or on
+    who has left.
+11. The book never changes a street, a lean, a lantern or a turn.
 
 ## Other rules that a player would notice
 - The float only tips left and right. Every place around the top is on one of those sides.
@@ -44,3 +49,19 @@
 - A player is also disconnected after an hour without typing, once 64 KB of their crew's output is
   waiting for them, or if their connection takes none of it for a minute.
 - Output may wait for the end of an overlong line, but being disconnected doesn't.
+- At each corner, each phrase goes into the float's book under its drummer's clue, with their place in
+  that stretch and how the corner went. A leaver's own phrase goes in. An apprentice's doesn't, and nor
+  does the last of the stretch. Each clue keeps its latest six, repeats included.
+- The book lasts as long as its float. Nobody can write in it or clear it. Whenever a reveal puts the
+  first entries into it, the reveal ends with a line about `book`.
+- The book's order is slope, turn, tower, wind, crowd. Slopes run from uphill to downhill, and the other
+  clues from left to right, with straight or no push in the middle.
+- `book` shows each clue's latest three phrases, within 24 lines, and `book TOPIC` all of that topic's
+  entries. Anyone aboard may read them at any time, and nobody else knows. Anything else after `book` is
+  refused with the five topics, and someone who hasn't joined is also told how to.
+- With their clue, a drummer alone is reminded of its latest three phrases, unless they're last to play.
+- With each phrase but the last, an apprentice's too, everyone is reminded of the entries on that
+  drummer's topic that share the longest opening with it, counted by clue. The most come first, and ties
+  go in the book's order. It's worded as history, and never as what the street is now.
+- A reminder with nothing in it isn't shown. `look` repeats both kinds, and a watcher who joins sees
+  those for the phrases so far. No line of the book or a reminder is over 80 columns.
