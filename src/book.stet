@@ -1,0 +1,62 @@
+// A float's phrase book: what its drummers have played for each clue.
+//
+// It's only ever given an Outcome, so it knows nothing that a reveal hasn't shown.
+import ./phrase { Phrase }
+import ./place { Place, Side }
+import ./street { Clue, Topic }
+import ./stretch { Outcome, is_upright }
+
+const max_entries = 6  // For each clue.
+const max_latest = 3
+
+// `place` is where the drummer stood in that stretch.
+pub data Entry { phrase: Phrase, place: Place, was_upright: Bool }
+
+// One clue, and some or all of its entries, newest first.
+pub data Section { clue: Clue, entries: List<Entry> }
+
+pub type Book { entries: Map<Clue, List<Entry>> = Map() }
+
+pub fn Book.new() -> Book { Book {} }
+
+// The newest comes first.
+pub fn Book.under(self, clue: Clue) -> List<Entry> { @entries.get(clue) else [] }
+
+// The last phrase of a stretch warns nobody, and an apprentice's means nothing.
+pub fn Book.record(edit self, outcome: Outcome) {
+  for at in 0..outcome.plays.size - 1 {
+    play = outcome.plays[at]
+    if outcome.apprenticed.has(play.place) { continue }
+    entry = Entry { phrase: play.phrase, place: play.place, was_upright: is_upright(outcome.lean) }
+    @enter(outcome.street.clue(outcome.parts[at].topic), entry)
+  }
+}
+
+fn Book.enter(edit self, clue: Clue, take entry: Entry) {
+  edit entries = @entries.get_or_insert(clue, [])
+  entries.insert(0, entry)
+  entries.truncate(max_entries)
+}
+
+// The book's order is that of the topics, and then this.
+table clues_on(topic: Topic) -> List<Clue> {
+  :slope => [:slope(:uphill), :slope(:level), :slope(:downhill)]
+  :turn  => [:turn(:left), :turn(:right)]
+  :tilt  => [:tilt(-2), :tilt(-1), :tilt(0), :tilt(1), :tilt(2)]
+  :wind  => [:wind(Side.left), :wind(none), :wind(Side.right)]
+  :crowd => [:crowd(Side.left), :crowd(none), :crowd(Side.right)]
+}
+
+// All of a topic's entries. A clue that has none is left out.
+pub fn Book.page(self, topic: Topic) -> List<Section> {
+  clues_on(topic)
+    .map(clue => Section { clue, entries: @under(clue) })
+    .filter(section => not section.entries.is_empty())
+}
+
+// The latest entries of each clue that has any.
+pub fn Book.summary(self) -> List<Section> {
+  Topic.all
+    .flat_map(topic => @page(topic))
+    .map(section => Section { ..section, entries: copy section.entries.first_items(max_latest) })
+}
