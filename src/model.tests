@@ -1,13 +1,22 @@
 // A slow, plain float, written from README.md and NOTES.md, for tests to compare the real one with.
 // It shares the game's types but none of its code, and it's told what was dealt.
+import ./book { Entry, Section }
 import ./parade { DrummerId, Notice, Refusal }
 import ./phrase { Phrase }
-import ./place { Place }
+import ./place { Place, Side }
 import ./route { Progress }
 import ./street { Clue, Street, Topic }
 import ./stretch { Outcome, Part, Play, View }
 
 const places: List<Place> = [:crane, :carp, :fox, :hare, :turtle]
+
+const book_order: List<(Topic, List<Clue>)> = [
+  (:slope, [:slope(:uphill), :slope(:level), :slope(:downhill)]),
+  (:turn, [:turn(:left), :turn(:right)]),
+  (:tilt, [:tilt(-2), :tilt(-1), :tilt(0), :tilt(1), :tilt(2)]),
+  (:wind, [:wind(Side.left), :wind(none), :wind(Side.right)]),
+  (:crowd, [:crowd(Side.left), :crowd(none), :crowd(Side.right)]),
+]
 
 pub data Deal { street: Street, topics: List<Topic> }
 
@@ -19,6 +28,7 @@ pub type Model {
   plays: List<Play> = [],
   gone: Set<DrummerId> = Set(),  // They left during this stretch.
   apprenticed: List<Place> = [],
+  history: List<(Clue, Entry)> = [],  // All that was ever entered in the book, oldest first.
   unread: Map<DrummerId, List<Notice>> = Map(),
 }
 
@@ -78,6 +88,26 @@ pub fn Model.look(edit self, drummer: DrummerId) {
   @prompt(drummer)
 }
 
+pub fn Model.read_book(edit self, drummer: DrummerId, wanted: Topic?) {
+  var sections = List<Section>()
+  for (topic, clues) in book_order {
+    if wanted is not none and wanted != topic { continue }
+    for clue in clues {
+      entries = @latest(clue, if wanted is none { 3 } else { 6 })
+      if entries.size > 0 { sections.push(Section { clue, entries }) }
+    }
+  }
+
+  @tell(
+    drummer,
+    if wanted is some(topic) { :book_page(topic, sections) } else { :book_summary(sections) },
+  )
+}
+
+fn Model.latest(self, clue: Clue, count: Int) -> List<Entry> {
+  @history.filter(each => each.0 == clue).map(each => each.1).last_items(count).reversed()
+}
+
 pub fn Model.go(edit self, deal: fn() -> Deal) {
   if @street is not none { fail Refusal.already_moving }
   if @crew.size < 3 { fail Refusal.too_few }
@@ -122,6 +152,13 @@ fn Model.sound(edit self, drummer: DrummerId, phrase: Phrase) {
   }
 
   lean = lean_of(street, @plays)
+  for at, play in copy @plays {
+    if at == @plays.size - 1 or @apprenticed.has(play.place) { continue }
+    view = @view(@crew[Int(play.place)]) else panic("they played")
+    entry = Entry { phrase: play.phrase, place: play.place, was_upright: lean.abs() <= 1 }
+    @history.push((view.clue, entry))
+  }
+
   before = @progress
   lost = min(max(lean.abs() - 1, 0), before.lanterns)
   @progress = Progress { corner: before.corner + 1, lanterns: before.lanterns - lost }

@@ -1,4 +1,5 @@
 // Turns each notice into the lines that a drummer reads.
+import ./book_text
 import ./parade { Notice }
 import ./phrase { Stroke, max_strokes }
 import ./picture
@@ -22,6 +23,8 @@ pub fn text(notice: Notice, turn_length: Duration) -> Text {
     :your_turn(view) => your_turn(view, turn_length)
     :waiting_for(place) => "{place.title} lifts the sticks...\n"
     :turned(outcome, before, after) => turned(outcome, before, after)
+    :book_summary(sections) => book_text.summary(sections)
+    :book_page(topic, sections) => book_text.page(topic, sections)
   }
 }
 

@@ -6,9 +6,11 @@
 part secrecy
 
 import random
+import ./book { Book, Section }
 import ./phrase { Phrase }
 import ./place { Place, max_crew, min_crew }
 import ./route { Progress }
+import ./street { Topic }
 import ./stretch {
   Outcome, Part, Play, Stretch, View, agree_on, apprentice_phrase, lean_by_the_rules,
 }
@@ -28,6 +30,8 @@ pub type Notice =
   | your_turn(View)
   | waiting_for(Place)
   | turned(outcome: Outcome, before: Progress, after: Progress)
+  | book_summary(List<Section>)
+  | book_page(Topic, List<Section>)
 
 pub data Letter { to: DrummerId, notice: Notice }
 
@@ -39,6 +43,7 @@ pub type Parade {
   pub readonly crew: List<DrummerId> = [],
   pub readonly progress: Progress = Progress {},
   stretch: Stretch? = none,
+  book: Frozen<Book>,  // Every move copies its float, and few of them change the book.
 }
   claim @crew.size <= max_crew and @crew.all_distinct(drummer => drummer)
   claim @progress.corner <= 8 and @progress.lanterns <= 40
@@ -75,7 +80,7 @@ pub type Parade {
 pub fn Parade.new() -> Parade {
   claim result.crew.is_empty() and result.progress == Progress { corner: 0, lanterns: 40 }
 
-  Parade {}
+  Parade { book: Frozen.of(Book.new()) }
 }
 
 fn Parade.place_of(self, drummer: DrummerId) -> Place {
@@ -160,6 +165,16 @@ pub fn Parade.look(self, drummer: DrummerId) -> List<Letter> {
   notices.map(notice => Letter { to: drummer, notice })
 }
 
+// Shows a drummer one topic of the phrase book, or else a summary of it all.
+pub fn Parade.read_book(self, drummer: DrummerId, topic: Topic?) -> List<Letter> {
+  notice: Notice = match topic {
+    some(about) => :book_page(about, @book.page(about))
+    none => :book_summary(@book.summary())
+  }
+
+  [Letter { to: drummer, notice }]
+}
+
 // `seed` decides the street and who is told about what, so it has to be new each time. A float
 // keeps no generator, since a generator's output can predict it, and each reveal publishes that
 // output.
@@ -225,6 +240,7 @@ pub fn Parade.play(edit self, drummer: DrummerId, take phrase: Phrase) -> List<L
   watchers = @watchers()
   @progress = before.after_corner(outcome.lean)
   @stretch = none
+  @book.edit_value(book => book.record(outcome))
   shown = heard + @tell_all(:turned(outcome, before, @progress)) + @announce(watchers)
   departures = @see_off(stretch.leavers)
   shown + departures + @tell_all(:resting(@crew.size, @progress))

@@ -238,7 +238,7 @@ fn Parade.peek(self) -> Deal {
   Deal { street: outcome.street, topics: outcome.parts.map(part => part.topic) }
 }
 
-type Action = come_or_leave | go(seed: u64) | look | play(Phrase)
+type Action = come_or_leave | go(seed: u64) | look | book(Topic?) | play(Phrase)
 
 // Takes one action on both floats, which have to refuse it alike or tell everyone the same.
 fn compare(edit parade: Parade, edit model: Model, drummer: DrummerId, action: Action) {
@@ -252,6 +252,7 @@ fn compare(edit parade: Parade, edit model: Model, drummer: DrummerId, action: A
     :come_or_leave => if is_aboard { parade.leave(drummer) } else { parade.join(drummer) }
     :go(seed) => parade.go(seed)
     :look => parade.look(drummer)
+    :book(topic) => parade.read_book(drummer, topic)
     :play(phrase) => parade.play(drummer, phrase)
   } catch e {
     refusal = e
@@ -263,6 +264,7 @@ fn compare(edit parade: Parade, edit model: Model, drummer: DrummerId, action: A
     :come_or_leave => if is_aboard { model.leave(drummer) } else { model.join(drummer) }
     :go(_) => model.go(() => parade.peek())
     :look => model.look(drummer)
+    :book(topic) => model.read_book(drummer, topic)
     :play(phrase) => model.play(drummer, phrase)
   } catch e {
     expected_refusal = e
@@ -291,7 +293,7 @@ test "a float tells each drummer just what the model does" (
 // Generated lists seldom get past the first corner, so here most steps move the parade on.
 test "a float agrees with the model over many parades, as drummers come and go" {
   var rng = random.new(each(0..4)), parade = Parade.new(), model = Model.new(), shrines = 0
-  for _ in 0..1500 {
+  for step in 0..1500 {
     anyone = DrummerId(rng.below(6))
     phrase = Phrase { strokes: List.filled_by(rng.between(1, 4), _ => Stroke.all[rng.below(3)]) }
     (drummer, action) = match rng.below(20) {
@@ -305,6 +307,7 @@ test "a float agrees with the model over many parades, as drummers come and go" 
 
     corner = model.progress.corner
     compare(edit parade, edit model, drummer, action)
+    compare(edit parade, edit model, anyone, :book(Topic.all.get(step % 6)))
     if corner == 7 and model.progress.corner == 8 { shrines += 1 }
   }
 

@@ -23,6 +23,14 @@ pub data Street { slope: Slope, turn: Side, tilt: Tilt, wind: Side? = none, crow
 pub type Topic = slope | turn | tilt | wind | crowd
 pub type Clue = slope(Slope) | turn(Side) | tilt(Tilt) | wind(Side?) | crowd(Side?)
 
+pub table Clue.topic(self) -> Topic {
+  :slope(_) => :slope
+  :turn(_)  => :turn
+  :tilt(_)  => :tilt
+  :wind(_)  => :wind
+  :crowd(_) => :crowd
+}
+
 pub fn topics(size: CrewSize) -> List<Topic> { copy Topic.all[..size] }
 
 // Nothing pushes the tower that none of the crew is told about.

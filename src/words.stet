@@ -27,6 +27,15 @@ pub table topic(about: Topic) -> Str {
   :crowd => "where the crowd will shove"
 }
 
+// What players call a topic.
+pub table topic_name(about: Topic) -> Str {
+  :slope => "slope"
+  :turn  => "turn"
+  :tilt  => "tower"
+  :wind  => "wind"
+  :crowd => "crowd"
+}
+
 pub fn clue(known: Clue) -> Text {
   match known {
     :slope(:level) => "the street is level"
@@ -38,6 +47,18 @@ pub fn clue(known: Clue) -> Text {
     :wind(none) => "the air is still"
     :crowd(some(side)) => "the crowd shoves {shove} {side.name}"
     :crowd(none) => "the crowd stands back"
+  }
+}
+
+// Tells a clue from the others on its topic, in a word or two.
+pub fn short_clue(known: Clue) -> Text {
+  match known {
+    :slope(slope) => slope.name
+    :turn(side) => side.name
+    :tilt(0) => "straight"
+    :tilt(tilt) => steps(tilt)
+    :wind(some(side)) | :crowd(some(side)) => "{shove} {side.name}"
+    :wind(none) | :crowd(none) => "still"
   }
 }
 

@@ -1,0 +1,43 @@
+// How the phrase book is worded.
+import ./book { Section }
+import ./street { Clue, Topic }
+import ./words
+
+// Three of the longest phrases just fit beside this.
+const label_width = 16
+
+pub fn summary(sections: [Section]) -> Text {
+  if sections.is_empty() {
+    return "The phrase book is empty. It fills at each corner.\n"
+  }
+
+  var out = "Our phrase book, with the newest phrase first:\n"
+  for section in sections {
+    phrases = section.entries.map(entry => entry.phrase.spoken())
+    out.add("{label(section.clue).pad_end(label_width)}{phrases.join(" | ")}\n")
+  }
+
+  out
+}
+
+pub fn page(topic: Topic, sections: [Section]) -> Text {
+  name = words.topic_name(topic)
+  if sections.is_empty() { return "The phrase book has nothing on the {name} yet.\n" }
+
+  var out = "Our phrase book on the {name}, with the newest phrase first:\n"
+  for section in sections {
+    for at, entry in section.entries {
+      heading = if at == 0 { label(section.clue) } else { "" }
+      out.add("{heading.pad_end(label_width)}{entry.phrase.spoken().pad_end(20)} ")
+      out.add(
+        "{entry.place.title.pad_end(7)} {if entry.was_upright { "upright" } else { "spill" }}\n"
+      )
+    }
+  }
+
+  out
+}
+
+fn label(clue: Clue) -> Text {
+  "{words.topic_name(clue.topic()).pad_end(5)} {words.short_clue(clue)}"
+}
