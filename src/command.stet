@@ -1,8 +1,19 @@
 // Reads a line that a player typed.
 import unicode
 import ./phrase { BadPhrase, Phrase }
+import ./street { Topic }
+import ./words
 
-pub type Command = join(float: Text) | go | play(Phrase) | look | help | quit | nothing
+pub type Command =
+  | join(float: Text)
+  | go
+  | play(Phrase)
+  | look
+  | book(Topic?)
+  | unknown_topic
+  | help
+  | quit
+  | nothing
 
 // Any line that isn't a command is meant as a phrase.
 pub fn parse(line: Str) -> Command fails BadPhrase {
@@ -11,10 +22,17 @@ pub fn parse(line: Str) -> Command fails BadPhrase {
     ["join", ..] => :join(float_name(line.trim()["join".size..]))
     ["go"] => :go
     ["look"] => :look
+    ["book"] => :book(none)
+    ["book", name] if topic_named(name) is some(topic) => :book(topic)
+    ["book", ..] => :unknown_topic
     ["help"] | ["?"] => :help
     ["quit"] => :quit
     else => :play(phrase.parse(line))
   }
+}
+
+fn topic_named(name: Str) -> Topic? {
+  Topic.all.first_where(topic => words.topic_name(topic) == name)
 }
 
 const blanks = ascii_set(" \t")
@@ -30,6 +48,8 @@ expect parse("join the night herons of eel market 2") == :join("the night herons
 expect parse("join") == :join("")
 expect parse("GO") == :go
 expect parse("Look") == :look
+expect parse("book") == :book(none)
+expect parse(" BOOK\tTower ") == :book(Topic.tilt)
 expect parse("?") == :help
 expect parse(" \t") == :nothing
 expect parse("don ka") == :play(Phrase { strokes: [:don, :ka] })

@@ -14,3 +14,14 @@ test "a name is its words, whatever spaces and tabs are around them" (
   name = words.map(((_, _, word)) => Text(word.name)).join(" ")
   expect parse("join{typed}{spacing(trailing)}") == :join(name)
 }
+
+test parse {
+  "book slope"      => :book(Topic.slope)
+  "book turn"       => :book(Topic.turn)
+  "book tower"      => :book(Topic.tilt)
+  "book wind"       => :book(Topic.wind)
+  "book crowd"      => :book(Topic.crowd)
+  "book tilt"       => :unknown_topic
+  "book left"       => :unknown_topic
+  "book slope turn" => :unknown_topic
+}

@@ -39,6 +39,9 @@ pub const too_long: Text = "That line is too long. Nobody heard it.\n"
 pub const not_utf8: Text =
   "That line isn't UTF-8, so nobody heard it. Try again in plain letters.\n"
 
+pub const unknown_topic: Text =
+  "Type book by itself, or with one topic: slope, turn, tower, wind or crowd.\n"
+
 pub const hurry: Text = "> Only a quarter of your turn is left. Play, or an apprentice will.\n"
 
 pub const out_of_time: Text =

@@ -96,6 +96,9 @@ test "there is no chat: the crew hears nothing but a phrase in its turn" with sc
       "join left",
       "go",
       "look",
+      "book",
+      "book slope",
+      "book left",
       "help",
     ] {
       expect send("Crane", "{line}\n") != ""
@@ -445,6 +448,7 @@ table Stall    | typed: Str {
   silence      | ""
   blank_line   | "\n"
   look         | "look\n"
+  book         | "book\n"
   help         | "help\n"
   go           | "go\n"
   join         | "join heron\n"
@@ -762,6 +766,90 @@ test "when everyone says go and drums at once, one street is dealt and all hear 
     for text in heard {
       expect text.count("Only you know") == 1 and text.count("Crane: DON") == 1
       expect text.count(": DON") == heard[0].count(": DON")
+    }
+  })
+}
+
+const empty_book: Text = "The phrase book is empty. It fills at each corner.\n"
+const how_to_join: Text = "> Type join and a name for your float, the same one as your friends.\n"
+
+const five_topics: Text =
+  "Type book by itself, or with one topic: slope, turn, tower, wind or crowd.\n"
+
+// Drums the first stretch of a crew of three, and reads their output.
+fn drum_first_stretch() {
+  _ = send("Crane", "go\ndon ka\n")
+  _ = send("Carp", "doko doko\n")
+  _ = send("Fox", "don don\n")
+  catch_up(3)
+}
+
+test "anyone aboard can read the book, and nobody else knows that they did" with scenarios {
+  with_server(() => {
+    gather(3)
+    drum_first_stretch()
+    book = send("Fox", "book\n")
+    expect book.contains("  don ka\n") and book.contains("  doko doko\n") and book.lines().size == 3
+
+    _ = send("Crane", "go\n")
+    _ = receive("Hare")
+    expect send("Hare", "book\n") == how_to_join and send("Hare", "book turn\n") == how_to_join
+    expect send("Hare", "book left\n") == five_topics + how_to_join
+    expect send("Hare", "join heron\n").contains("You're watching")
+    catch_up(3)
+
+    for player in players[..4] {
+      expect send(player, "book\n") == book
+      tower = send(player, "book tower\n")
+      expect tower.contains("on the tower") and send(player, "BOOK Tower\n") == tower
+      expect send(player, "book left\nbook slope turn\n") == five_topics.repeat(2)
+      expect players[..4].all(other => receive(other) == "")
+    }
+  })
+}
+
+test "a book is its own float's, and goes when the last of the crew does" with scenarios {
+  with_server(() => {
+    gather(3)
+    drum_first_stretch()
+    book = send("Fox", "book\n")
+    for player in ["stranger", "latecomer", "newcomer"] { _ = receive(player) }
+    expect send("stranger", "join moon\nbook\n").ends_with(empty_book)
+
+    _ = send("latecomer", "join heron\n")
+    for player in players[..3] { close(player) }
+    _ = receive("latecomer")
+    expect book != empty_book and send("latecomer", "book\n") == book
+
+    close("latecomer")
+    expect send("newcomer", "join heron\nbook\n").ends_with(empty_book)
+  })
+}
+
+test "reading the book doesn't make a turn longer" with scenarios {
+  with_turns_of(2, () => {
+    gather(3)
+    began = now_ms()
+    _ = send("Crane", "go\n")
+    while now_ms() - began < 1800 { expect send("Crane", "book\n").contains(empty_book) }
+    (_, ended) = listen_for("Carp", "Crane: KA ")
+    expect is_on_time(ended - began, 2000) and write_bytes("Crane", "", 1s).is_closed()
+  })
+}
+
+test "whoever reads the book as the corner is turned sees no entry before its reveal"
+    with scenarios {
+  with_server(() => {
+    gather(3)
+    _ = send("Crane", "go\ndon ka\n")
+    _ = send("Carp", "doko doko\n")
+    catch_up(3)
+    typed: List<Str> = ["book\nbook\n", "book\nbook\n", "book\ndon\nbook\n"]
+    replies = simulate(only: [], () => tasks.map_index(3, i => send(players[i], typed[i])))
+    for at, reply in replies {
+      (before, after) = (reply + receive(players[at])).cut_text("What everybody knew:")
+      rest = after else panic("everyone sees the reveal")
+      expect before.count(empty_book) + rest.count("Our phrase book") == 2
     }
   })
 }

@@ -40,7 +40,8 @@ fn board(edit connection: Connection) -> Rider? {
     }
 
     match understand(edit connection, line) {
-      :join("") | :go | :play(_) | :look => connection.send(help.how_to_join)
+      :join("") | :go | :play(_) | :look | :book(_) => connection.send(help.how_to_join)
+      :unknown_topic => connection.send(help.unknown_topic + help.how_to_join)
       :join(float) => {
         seat = shared_state.change(Shared, (town, tx) => town.join(edit tx, float)) catch e {
           connection.send(help.refused(e))
@@ -84,6 +85,8 @@ fn obey(typed: Command, seat: Seat) -> Text {
     }
     :play(phrase) => shared_state.change(Shared, (town, tx) => town.play(edit tx, seat, phrase))
     :look => shared_state.change(Shared, (town, tx) => town.look(edit tx, seat))
+    :book(topic) => shared_state.change(Shared, (town, tx) => town.read_book(edit tx, seat, topic))
+    :unknown_topic => return help.unknown_topic
     :join(_) => return "You're already on a float.\n"
     :help => return rules()
     :quit | :nothing => {}

@@ -5,6 +5,7 @@ import ./help
 import ./narration
 import ./parade { DrummerId, Letter, Parade }
 import ./phrase { Phrase }
+import ./street { Topic }
 import ./turn_clock { TurnClock }
 
 const max_outbox_size = 64 << 10  // A drummer who falls further behind than this is disconnected.
@@ -81,6 +82,13 @@ pub fn Town.play(edit self, edit tx: Tx, seat: Seat, phrase: Phrase) {
 pub fn Town.look(edit self, edit tx: Tx, seat: Seat) {
   if not @is_aboard(seat) { return }
   letters = @floats.at(seat.float).look(seat.drummer)
+  @deliver(edit tx, letters)
+}
+
+// Going by the outbox means that an entry never gets ahead of the reveal that it came from.
+pub fn Town.read_book(edit self, edit tx: Tx, seat: Seat, topic: Topic?) {
+  if not @is_aboard(seat) { return }
+  letters = @floats.at(seat.float).read_book(seat.drummer, topic)
   @deliver(edit tx, letters)
 }
 
