@@ -19,6 +19,8 @@ pub type Book { entries: Map<Clue, List<Entry>> = Map() }
 
 pub fn Book.new() -> Book { Book {} }
 
+pub fn Book.is_empty(self) -> Bool { @entries.is_empty() }
+
 // The newest comes first.
 pub fn Book.under(self, clue: Clue) -> List<Entry> { @entries.get(clue) else [] }
 

@@ -6,6 +6,8 @@ import ./words
 // Three of the longest phrases just fit beside this.
 const label_width = 16
 
+pub const begun: Text = "Your phrase book has begun. Type book to read it, at any time.\n"
+
 pub fn summary(sections: [Section]) -> Text {
   if sections.is_empty() {
     return "The phrase book is empty. It fills at each corner.\n"

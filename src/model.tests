@@ -152,6 +152,7 @@ fn Model.sound(edit self, drummer: DrummerId, phrase: Phrase) {
   }
 
   lean = lean_of(street, @plays)
+  entered_before = @history.size
   for at, play in copy @plays {
     if at == @plays.size - 1 or @apprenticed.has(play.place) { continue }
     view = @view(@crew[Int(play.place)]) else panic("they played")
@@ -164,7 +165,7 @@ fn Model.sound(edit self, drummer: DrummerId, phrase: Phrase) {
   @progress = Progress { corner: before.corner + 1, lanterns: before.lanterns - lost }
   @street = none
   outcome = Outcome { street, parts: @parts, plays: @plays, lean, apprenticed: @apprenticed }
-  @tell_crew(:turned(outcome, before, @progress))
+  @tell_crew(:turned(outcome, before, @progress, entered_before == 0 and @history.size > 0))
   for at in @parts.size..@crew.size { @tell_crew(:joined(places[at])) }
   for leaver in @crew.filter(each => @gone.has(each)).reversed() { @climb_down(leaver) }
   @gone = Set()

@@ -22,7 +22,7 @@ pub fn text(notice: Notice, turn_length: Duration) -> Text {
     :played(plays) => played(plays)
     :your_turn(view) => your_turn(view, turn_length)
     :waiting_for(place) => "{place.title} lifts the sticks...\n"
-    :turned(outcome, before, after) => turned(outcome, before, after)
+    :turned(outcome, before, after, begins_book) => turned(outcome, before, after, begins_book)
     :book_summary(sections) => book_text.summary(sections)
     :book_page(topic, sections) => book_text.page(topic, sections)
   }
@@ -107,7 +107,7 @@ const gasps: List<Text> = [
   "\"Ganbare!\" The priest pretends not to have seen.",
 ]
 
-fn turned(outcome: Outcome, before: Progress, after: Progress) -> Text {
+fn turned(outcome: Outcome, before: Progress, after: Progress, begins_book: Bool) -> Text {
   lost = before.lanterns - after.lanterns
   crew = outcome.parts.map(part => part.place)
   var out = "\n--- The corner! ---\n{picture.draw(outcome.lean, crew, after.lanterns, lost)}"
@@ -130,6 +130,7 @@ fn turned(outcome: Outcome, before: Progress, after: Progress) -> Text {
     out.add("{verdict(after.lanterns)}\n")
   }
 
+  if begins_book { out.add(book_text.begun) }
   out + "\n"
 }
 

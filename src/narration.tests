@@ -40,7 +40,7 @@ test "every corner has the crowd's call, and the last has a verdict" {
   street = Street { slope: :level, turn, tilt: 0 }
   before = Progress { corner }
   outcome = Outcome { street, parts: sample_parts(), plays: sample_plays(), lean }
-  shown = text(:turned(outcome, before, before.after_corner(lean)), 3m)
+  shown = text(:turned(outcome, before, before.after_corner(lean), false), 3m)
   expect shown.contains(call)
   expect shown.contains(cheers[corner]) == (lean == 0)
     and shown.contains(gasps[corner]) == (lean != 0)
@@ -51,7 +51,7 @@ test "a spill in the dark loses nothing" {
   street = Street { slope: :level, turn: :left, tilt: 0 }
   outcome = Outcome { street, parts: sample_parts(), plays: sample_plays(), lean: 6 }
   dark = Progress { lanterns: 0 }
-  expect turned(outcome, dark, dark.after_corner(6)).contains("no lanterns left to lose")
+  expect turned(outcome, dark, dark.after_corner(6), false).contains("no lanterns left to lose")
 }
 
 test "each drummer is told where they stand, and which way their strokes push" {
@@ -99,7 +99,7 @@ test "a corner shows the picture, the reveal and the lanterns that it cost" {
   street = Street { slope: :downhill, turn: :right, tilt: -1 }
   outcome = Outcome { street, parts: sample_parts(), plays: sample_plays(), lean: -3 }
   before = Progress { corner: 7, lanterns: 33 }
-  expect text(:turned(outcome, before, Progress { corner: 8, lanterns: 31 }), 3m) == """
+  expect text(:turned(outcome, before, Progress { corner: 8, lanterns: 31 }, false), 3m) == """
 
     --- The corner! ---
     {picture.draw(-3, [:crane, :carp, :fox], 31, 2)}What everybody knew:
@@ -117,6 +117,17 @@ test "a corner shows the picture, the reveal and the lanterns that it cost" {
 
 
     """
+}
+
+test "the reveal that begins the book ends with one more line" {
+  street = Street { slope: :level, turn: :right, tilt: 0 }
+  outcome = Outcome { street, parts: sample_parts(), plays: sample_plays(), lean: 0 }
+  after = Progress { corner: 1 }
+  plain = text(:turned(outcome, Progress {}, after, false), 3m)
+  first = text(:turned(outcome, Progress {}, after, true), 3m)
+  expect first
+    == plain.trim_suffix("\n")
+      + "Your phrase book has begun. Type book to read it, at any time.\n\n"
 }
 
 test verdict {

@@ -29,7 +29,7 @@ pub type Notice =
   | played(List<Play>)  // The last of these is the new one.
   | your_turn(View)
   | waiting_for(Place)
-  | turned(outcome: Outcome, before: Progress, after: Progress)
+  | turned(outcome: Outcome, before: Progress, after: Progress, begins_book: Bool)
   | book_summary(List<Section>)
   | book_page(Topic, List<Section>)
 
@@ -240,8 +240,10 @@ pub fn Parade.play(edit self, drummer: DrummerId, take phrase: Phrase) -> List<L
   watchers = @watchers()
   @progress = before.after_corner(outcome.lean)
   @stretch = none
+  was_empty = @book.is_empty()
   @book.edit_value(book => book.record(outcome))
-  shown = heard + @tell_all(:turned(outcome, before, @progress)) + @announce(watchers)
+  corner = Notice.turned(outcome, before, @progress, was_empty and not @book.is_empty())
+  shown = heard + @tell_all(corner) + @announce(watchers)
   departures = @see_off(stretch.leavers)
   shown + departures + @tell_all(:resting(@crew.size, @progress))
 }
@@ -396,12 +398,13 @@ spec fn Parade.has_told(self, before: Parade, phrase: Phrase, letters: [Letter])
       and (announced == settled or not was.leavers.is_empty())
       and letters[0].notice is :played(heard)
       and heard == plays
-      and letters[size].notice is :turned(outcome, _, _)
+      and letters[size].notice is :turned(outcome, _, _, begins_book)
       and reveals(outcome, was, plays)
+      and begins_book == (before.book.is_empty() and not @book.is_empty())
       and before.is_round(letters[..size], _ => :played(heard))
       and before.is_round(
         letters[size..2 * size],
-        _ => :turned(outcome, before.progress, @progress),
+        _ => :turned(outcome, before.progress, @progress, begins_book),
       )
       and (every letter in letters[2 * size..announced] { letter.notice is :joined(_) })
       and are_about_places(letters[announced..settled])

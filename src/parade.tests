@@ -85,7 +85,7 @@ test "a drummer who leaves keeps their place until the corner, and then the last
   _ = parade.play(DrummerId(2), parse("don"))
   expect notices_to(DrummerId(3), parade.play(DrummerId(3), parse("don"))) is [
     :played(_),
-    :turned(_, _, _),
+    :turned(_, _, _, _),
     :left(:carp),
     :moved(:hare, :carp),
     :seated(:carp),
@@ -117,12 +117,12 @@ test "the crew is told of a watcher at the corner, before any leaver climbs down
   for id in 0..2 { _ = parade.play(DrummerId(id), parse("ka")) }
   var deserted = copy parade
   expect notices_to(DrummerId(0), parade.play(DrummerId(2), parse("ka")))
-    is [:played(_), :turned(_, _, _), :joined(:hare), :resting(4, _)]
+    is [:played(_), :turned(_, _, _, _), :joined(:hare), :resting(4, _)]
 
   _ = deserted.leave(DrummerId(2))
   expect notices_to(DrummerId(0), deserted.let_apprentices_play()) is [
     :played(_),
-    :turned(_, _, _),
+    :turned(_, _, _, _),
     :joined(:hare),
     :left(:fox),
     :moved(:hare, :fox),
@@ -162,6 +162,25 @@ test "coming and going doesn't bring a lantern back" {
   _ = parade.leave(DrummerId(0))
   expect parade.go(3) fails :already_moving
   expect parade.progress == spilled
+}
+
+fn begins_book(letters: [Letter]) -> Bool {
+  letters.any(letter => letter.notice is :turned(_, _, _, true))
+}
+
+test "the crew is told about the book by the first reveal that puts something in it" {
+  var parade = crew_of(3)
+  _ = parade.go(1)
+  for id in 0..2 { _ = parade.leave(DrummerId(id)) }
+  _ = parade.let_apprentices_play()
+  expect not begins_book(parade.play(DrummerId(2), parse("don"))) and parade.book.is_empty()
+
+  for id in 3..5 { _ = parade.join(DrummerId(id)) }
+  for is_first in [true, false] {
+    var letters = parade.go(1)
+    while parade.whose_turn() is some(drummer) { letters = parade.play(drummer, parse("don")) }
+    expect begins_book(letters) == is_first
+  }
 }
 
 type Drummer = Int where 0 <= it < 6
@@ -205,7 +224,7 @@ test "whoever comes and goes, each clue reaches one drummer, and the whole crew 
     letters += parade.let_apprentices_play()
 
     // Leavers only climb down after the reveal.
-    turned = letters.any(letter => letter.notice is :turned(_, _, _))
+    turned = letters.any(letter => letter.notice is :turned(_, _, _, _))
     crew = if turned { before } else { copy parade.crew }
     for letter in letters {
       expect crew.has(letter.to)
@@ -214,7 +233,7 @@ test "whoever comes and goes, each clue reaches one drummer, and the whole crew 
           expect crew[Int(view.place)] == letter.to
           expect clues.get_or_insert(letter.to, view.clue) == view.clue
         }
-        :turned(outcome, _, _) => {
+        :turned(outcome, _, _, _) => {
           expect outcome.plays.size == clues.size
           for part in outcome.parts {
             expect clues.get(crew[Int(part.place)]) == outcome.street.clue(part.topic)
