@@ -40,6 +40,11 @@ fn Book.enter(edit self, clue: Clue, take entry: Entry) {
   entries.truncate(max_entries)
 }
 
+// The newest comes first.
+pub fn Book.latest_phrases(self, clue: Clue) -> List<Phrase> {
+  @under(clue).first_items(max_latest).map(entry => entry.phrase)
+}
+
 // The book's order is that of the topics, and then this.
 table clues_on(topic: Topic) -> List<Clue> {
   :slope => [:slope(:uphill), :slope(:level), :slope(:downhill)]

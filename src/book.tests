@@ -54,12 +54,13 @@ test "an apprentice's ka isn't entered" {
   expect book.summary().map(section => section.clue) == [:slope(:downhill)]
 }
 
-test "a clue keeps its latest six entries, repeats included, and the summary has three" {
+test "a clue keeps its latest six entries, repeats included, and the latest three are at hand" {
   played: List<Str> = ["ka", "doko", "don", "ka ka", "don", "don", "ka doko"]
   book = book_of([(Clue.tilt(0), "don don")] + played.map(phrase => (Clue.turn(:left), phrase)))
   expect book.page(:turn).map(spoken) == [["ka doko", "don", "don", "ka ka", "don", "doko"]]
   expect book.summary().map(spoken) == [["ka doko", "don", "don"], ["don don"]]
-  expect book.page(:slope) == []
+  expect book.latest_phrases(:turn(:left)) == [parse("ka doko"), parse("don"), parse("don")]
+  expect book.page(:slope) == [] and book.latest_phrases(:turn(:right)) == []
 }
 
 test "the book's order doesn't depend on what was entered first" {

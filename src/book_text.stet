@@ -1,5 +1,6 @@
 // How the phrase book is worded.
 import ./book { Section }
+import ./phrase { Phrase }
 import ./street { Clue, Topic }
 import ./words
 
@@ -15,8 +16,8 @@ pub fn summary(sections: [Section]) -> Text {
 
   var out = "Our phrase book, with the newest phrase first:\n"
   for section in sections {
-    phrases = section.entries.map(entry => entry.phrase.spoken())
-    out.add("{label(section.clue).pad_end(label_width)}{phrases.join(" | ")}\n")
+    phrases = section.entries.map(entry => entry.phrase)
+    out.add("{label(section.clue).pad_end(label_width)}{listed(phrases)}\n")
   }
 
   out
@@ -39,6 +40,13 @@ pub fn page(topic: Topic, sections: [Section]) -> Text {
 
   out
 }
+
+pub fn clue_reminder(phrases: [Phrase]) -> Text {
+  if phrases.is_empty() { return "" }
+  "What we've played for this clue before, newest first:\n  {listed(phrases)}\n"
+}
+
+fn listed(phrases: [Phrase]) -> Text { phrases.map(phrase => phrase.spoken()).join(" | ") }
 
 fn label(clue: Clue) -> Text {
   "{words.topic_name(clue.topic()).pad_end(5)} {words.short_clue(clue)}"

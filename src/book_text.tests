@@ -79,3 +79,5 @@ test "each page of a full book has all of its entries, within 80 columns" {
   shown = page(topic, full_book().page(topic))
   expect shown.count("doko doko doko doko") == 6 * clues and fits_a_terminal(shown)
 }
+
+expect fits_a_terminal(clue_reminder(full_book().latest_phrases(:tilt(0))))

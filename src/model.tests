@@ -210,7 +210,9 @@ fn Model.view(self, drummer: DrummerId) -> View? {
 
 fn Model.brief(edit self, drummer: DrummerId) {
   @tell(drummer, :set_off(@progress, @parts))
-  @tell(drummer, if @view(drummer) is some(view) { :told(view) } else { :watching })
+  view = @view(drummer) else return @tell(drummer, :watching)
+  count = if @parts[@parts.size - 1].place == view.place { 0 } else { 3 }
+  @tell(drummer, :told(view, @latest(view.clue, count).map(entry => entry.phrase)))
 }
 
 fn Model.prompt(edit self, drummer: DrummerId) {

@@ -1,7 +1,7 @@
 // Turns each notice into the lines that a drummer reads.
 import ./book_text
 import ./parade { Notice }
-import ./phrase { Stroke, max_strokes }
+import ./phrase { Phrase, Stroke, max_strokes }
 import ./picture
 import ./place { Place, min_crew }
 import ./recap
@@ -17,7 +17,7 @@ pub fn text(notice: Notice, turn_length: Duration) -> Text {
     :moved(from, to) => "{from.title} moves to the {to.spot}, and is {to.title} from now on.\n"
     :resting(crew_size, progress) => resting(crew_size, progress)
     :set_off(progress, parts) => set_off(progress, parts)
-    :told(view) => told(view)
+    :told(view, reminder) => told(view, reminder)
     :watching => "You're watching this stretch, and will drum in the next.\n\n"
     :played(plays) => played(plays)
     :your_turn(view) => your_turn(view, turn_length)
@@ -49,9 +49,9 @@ fn set_off(progress: Progress, parts: [Part]) -> Text {
   out
 }
 
-fn told(view: View) -> Text {
+fn told(view: View, reminder: [Phrase]) -> Text {
   meaning = words.clue_meaning(view.clue).map(sentence => "{sentence}\n") else ""
-  "Only you know: {words.clue(view.clue)}.\n{meaning}\n"
+  "Only you know: {words.clue(view.clue)}.\n{meaning}{book_text.clue_reminder(reminder)}\n"
 }
 
 fn played(plays: [Play]) -> Text {

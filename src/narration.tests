@@ -77,8 +77,8 @@ test "each drummer is told where they stand, and which way their strokes push" {
       + "  A turn lasts three minutes at most.\n"
 }
 
-fn briefing_about(clue: Clue) -> Text {
-  text(:told(View { place: :fox, clue, parts: sample_parts(), plays: [] }), 3m)
+fn briefing_about(clue: Clue, reminder: [Phrase] = []) -> Text {
+  text(:told(View { place: :fox, clue, parts: sample_parts(), plays: [] }, reminder), 3m)
 }
 
 expect briefing_about(:tilt(1)) == "Only you know: the tower already leans 1 right.\n\n"
@@ -86,6 +86,13 @@ expect briefing_about(:tilt(1)) == "Only you know: the tower already leans 1 rig
 expect briefing_about(:slope(:uphill)).lines() == [
   "Only you know: the street runs uphill.",
   "The turn will throw the tower by 1, but you don't know which way.",
+  "",
+]
+
+expect briefing_about(:tilt(1), [parse("don ka don"), parse("ka")]).lines() == [
+  "Only you know: the tower already leans 1 right.",
+  "What we've played for this clue before, newest first:",
+  "  don ka don | ka",
   "",
 ]
 

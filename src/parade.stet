@@ -24,7 +24,7 @@ pub type Notice =
   | moved(from: Place, to: Place)
   | resting(crew_size: Int, progress: Progress)
   | set_off(progress: Progress, parts: List<Part>)
-  | told(View)
+  | told(View, reminder: List<Phrase>)
   | watching
   | played(List<Play>)  // The last of these is the new one.
   | your_turn(View)
@@ -155,7 +155,7 @@ pub fn Parade.look(self, drummer: DrummerId) -> List<Letter> {
   place = @place_of(drummer)
   var notices: List<Notice> = [:seated(place)]
   if @stretch is some(stretch) {
-    notices += [:set_off(@progress, stretch.parts), briefing(stretch, place)]
+    notices += [:set_off(@progress, stretch.parts), briefing(stretch, @book.value, place)]
     notices += List.filled_by(stretch.plays.size, at => Notice.played(copy stretch.plays[..at + 1]))
     notices.push(prompt(stretch, place))
   } else {
@@ -202,7 +202,7 @@ pub fn Parade.go(edit self, seed: u64) -> List<Letter> fails Refusal {
     size = @crew.size
     result.size == 3 * size
       and @is_round(result[..size], _ => :set_off(@progress, dealt.parts))
-      and @is_round(result[size..2 * size], place => briefing(dealt, place))
+      and @is_round(result[size..2 * size], place => briefing(dealt, @book.value, place))
       and @is_round(result[2 * size..], place => prompt(dealt, place))
   }
 
@@ -214,7 +214,7 @@ pub fn Parade.go(edit self, seed: u64) -> List<Letter> fails Refusal {
   dealt = stretch.deal(@crew.size, @progress.corner, edit rng)
   @stretch = dealt
   @tell_all(:set_off(@progress, dealt.parts))
-    + @tell_each(place => briefing(dealt, place))
+    + @tell_each(place => briefing(dealt, @book.value, place))
     + @tell_each(place => prompt(dealt, place))
 }
 
@@ -301,14 +301,17 @@ fn Parade.vacate(edit self, place: Place) -> List<Letter> {
   letters
 }
 
-fn briefing(stretch: Stretch, place: Place) -> Notice {
+// The last to play has nobody to warn, and so isn't reminded how the crew has put their clue.
+fn briefing(stretch: Stretch, book: Book, place: Place) -> Notice {
   claim if Int(place) < stretch.parts.size {
-    result is :told(view) and stretch.is_view_of(place, view)
+    result is :told(view, _) and stretch.is_view_of(place, view)
   } else {
     result is :watching
   }
 
-  if stretch.view(place) is some(view) { :told(view) } else { :watching }
+  view = stretch.view(place) else return :watching
+  is_last = stretch.parts.last()?.place == place
+  :told(view, if is_last { [] } else { book.latest_phrases(view.clue) })
 }
 
 fn prompt(stretch: Stretch, place: Place) -> Notice {
@@ -427,7 +430,7 @@ spec fn Parade.is_account(self, place: Place, letters: [Letter]) -> Bool {
     letters.size == stretch.plays.size + 4
       and letters[0].notice == :seated(place)
       and letters[1].notice == :set_off(@progress, stretch.parts)
-      and letters[2].notice == briefing(stretch, place)
+      and letters[2].notice == briefing(stretch, @book.value, place)
       and (every at in 3..letters.size - 1 {
         letters[at].notice is :played(plays) and plays == stretch.plays[..at - 2]
       })

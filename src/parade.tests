@@ -68,7 +68,7 @@ test "a latecomer watches until the corner, and is then dealt in" {
   expect parade.join(late).has(Letter { to: late, notice: :watching })
   expect parade.play(late, parse("ka")) fails :out_of_turn
   for id in 0..3 { _ = parade.play(DrummerId(id), parse("ka")) }
-  expect parade.go(1).any(letter => letter.to == late and letter.notice is :told(_))
+  expect parade.go(1).any(letter => letter.to == late and letter.notice is :told(_, _))
 }
 
 test "a drummer who leaves keeps their place until the corner, and then the last place fills it" {
@@ -144,7 +144,7 @@ test "look repeats a drummer's clue and every phrase so far, to that drummer alo
     == [
       Notice.seated(:fox),
       :set_off(Progress {}, view.parts),
-      :told(view),
+      :told(view, []),
       :played([plays[0]]),
       :played(plays),
       :your_turn(view),
@@ -229,7 +229,7 @@ test "whoever comes and goes, each clue reaches one drummer, and the whole crew 
     for letter in letters {
       expect crew.has(letter.to)
       match letter.notice {
-        :told(view) | :your_turn(view) => {
+        :told(view, _) | :your_turn(view) => {
           expect crew[Int(view.place)] == letter.to
           expect clues.get_or_insert(letter.to, view.clue) == view.clue
         }
