@@ -15,6 +15,10 @@ pub data Entry { phrase: Phrase, place: Place, was_upright: Bool }
 // One clue, and some or all of its entries, newest first.
 pub data Section { clue: Clue, entries: List<Entry> }
 
+// How a phrase begins, and the clues that the crew has begun that way for. The most come first.
+pub data Echo { topic: Topic, opening: Phrase, tallies: List<Tally> }
+pub data Tally { clue: Clue, count: Int }
+
 pub type Book { entries: Map<Clue, List<Entry>> = Map() }
 
 pub fn Book.new() -> Book { Book {} }
@@ -66,4 +70,25 @@ pub fn Book.summary(self) -> List<Section> {
   Topic.all
     .flat_map(topic => @page(topic))
     .map(section => Section { ..section, entries: copy section.entries.first_items(max_latest) })
+}
+
+// Goes by the longest opening that `phrase` shares with any entry on the topic, since the end of a
+// phrase is often just weight. Returns none if no entry shares even its first stroke.
+pub fn Book.echo(self, topic: Topic, phrase: Phrase) -> Echo? {
+  for last in reverse 0..phrase.strokes.size {
+    opening = Phrase { strokes: copy phrase.strokes[..last + 1] }
+    tallies = clues_on(topic)
+      .map(clue => Tally { clue, count: @count_beginning(clue, opening) })
+      .filter(tally => tally.count > 0)
+    if not tallies.is_empty() {
+      return Echo { topic, opening, tallies: tallies.sorted_by(tally => -tally.count) }
+    }
+  }
+
+  none
+}
+
+fn Book.count_beginning(self, clue: Clue, opening: Phrase) -> Int {
+  entries = @entries.get(clue) else return 0
+  entries.count(entry => entry.phrase.strokes.starts_with(opening.strokes))
 }

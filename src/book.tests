@@ -32,6 +32,11 @@ fn book_of(entries: [(Clue, Str)]) -> Book {
 
 fn spoken(section: Section) -> List<Text> { section.entries.map(entry => entry.phrase.spoken()) }
 
+fn echo_of(book: Book, topic: Topic, played: Str) -> (Text, List<(Clue, Int)>)? {
+  echo = try book.echo(topic, parse(played))
+  (echo.opening.spoken(), echo.tallies.map(tally => (tally.clue, tally.count)))
+}
+
 test "each phrase but the last is entered under its drummer's clue, with how the corner went" {
   (lean, was_upright) = each((-2, false), (-1, true), (1, true), (2, false))
   var book = Book.new()
@@ -60,6 +65,7 @@ test "a clue keeps its latest six entries, repeats included, and the latest thre
   expect book.page(:turn).map(spoken) == [["ka doko", "don", "don", "ka ka", "don", "doko"]]
   expect book.summary().map(spoken) == [["ka doko", "don", "don"], ["don don"]]
   expect book.latest_phrases(:turn(:left)) == [parse("ka doko"), parse("don"), parse("don")]
+  expect echo_of(book, :turn, "ka") == ("ka", [(Clue.turn(:left), 2)])
   expect book.page(:slope) == [] and book.latest_phrases(:turn(:right)) == []
 }
 
@@ -84,4 +90,22 @@ test "the book's order doesn't depend on what was entered first" {
   ]
   book = book_of(clues.reversed().map(clue => (clue, "ka")))
   expect book.summary().map(section => section.clue) == clues
+}
+
+test "an echo goes by the longest shared opening, in whole syllables, and has the most first" {
+  book = book_of([
+    (:slope(:level), "don doko"),
+    (:slope(:downhill), "don ka"),
+    (:slope(:downhill), "don ka don"),
+  ])
+  expect echo_of(book, :slope, "don don")
+    == ("don", [(Clue.slope(:downhill), 2), (Clue.slope(:level), 1)])
+  expect echo_of(book, :slope, "don doko ka") == ("don doko", [(Clue.slope(:level), 1)])
+  expect echo_of(book, :slope, "don ka") == ("don ka", [(Clue.slope(:downhill), 2)])
+  expect echo_of(book, :slope, "doko") is none and echo_of(book, :slope, "ka don") is none
+}
+
+test "an echo's ties go in the book's order, and other topics make no difference" {
+  book = book_of([(:tilt(-2), "ka don"), (:tilt(1), "ka ka"), (:turn(:left), "ka doko")])
+  expect echo_of(book, :tilt, "ka doko") == ("ka", [(Clue.tilt(-2), 1), (Clue.tilt(1), 1)])
 }

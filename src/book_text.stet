@@ -1,5 +1,5 @@
 // How the phrase book is worded.
-import ./book { Section }
+import ./book { Echo, Section }
 import ./phrase { Phrase }
 import ./street { Clue, Topic }
 import ./words
@@ -44,6 +44,22 @@ pub fn page(topic: Topic, sections: [Section]) -> Text {
 pub fn clue_reminder(phrases: [Phrase]) -> Text {
   if phrases.is_empty() { return "" }
   "What we've played for this clue before, newest first:\n  {listed(phrases)}\n"
+}
+
+// This may mislead, so it only ever speaks of the past. Three clues fit on a line.
+pub fn phrase_reminder(echo: Echo) -> Text {
+  counted = echo.tallies.map(tally => "{words.short_clue(tally.clue)} ({times(tally.count)})")
+  rows = counted.chunks(3).map(row => row.join(", "))
+  "  We've opened with \"{echo.opening.spoken()}\" before, when the {words.topic_name(echo.topic)} was:\n"
+    + "    {rows.join(",\n    ")}\n"
+}
+
+fn times(count: Int) -> Text {
+  match count {
+    1 => "once"
+    2 => "twice"
+    else => "{count} times"
+  }
 }
 
 fn listed(phrases: [Phrase]) -> Text { phrases.map(phrase => phrase.spoken()).join(" | ") }

@@ -1,4 +1,4 @@
-import ./book { Book, Entry }
+import ./book { Book, Entry, Tally }
 import ./phrase { parse }
 import ./place { Place, Side }
 import ./street { Slope, Street }
@@ -81,3 +81,28 @@ test "each page of a full book has all of its entries, within 80 columns" {
 }
 
 expect fits_a_terminal(clue_reminder(full_book().latest_phrases(:tilt(0))))
+
+test "a phrase's reminder is worded as history" {
+  tallies: List<Tally> = [
+    Tally { clue: :slope(:downhill), count: 2 },
+    Tally { clue: :slope(:level), count: 1 },
+  ]
+  expect phrase_reminder(Echo { topic: :slope, opening: parse("don"), tallies }).lines() == [
+    "  We've opened with \"don\" before, when the slope was:",
+    "    downhill (twice), level (once)",
+  ]
+}
+
+fn longest_reminder(topic: Topic) -> Text {
+  phrase_reminder(
+    full_book().echo(topic, parse("doko doko doko doko")) else panic("it's in the book")
+  )
+}
+
+expect Topic.all.all(topic => fits_a_terminal(longest_reminder(topic)))
+
+expect longest_reminder(:tilt).lines() == [
+  "  We've opened with \"doko doko doko doko\" before, when the tower was:",
+  "    2 left (6 times), 1 left (6 times), straight (6 times),",
+  "    1 right (6 times), 2 right (6 times)",
+]

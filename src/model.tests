@@ -1,6 +1,6 @@
 // A slow, plain float, written from README.md and NOTES.md, for tests to compare the real one with.
 // It shares the game's types but none of its code, and it's told what was dealt.
-import ./book { Entry, Section }
+import ./book { Echo, Entry, Section, Tally }
 import ./parade { DrummerId, Notice, Refusal }
 import ./phrase { Phrase }
 import ./place { Place, Side }
@@ -82,7 +82,7 @@ pub fn Model.look(edit self, drummer: DrummerId) {
   var heard = List<Play>()
   for play in copy @plays {
     heard.push(play)
-    @tell(drummer, :played(heard))
+    @tell(drummer, :played(heard, @echo(heard.size - 1)))
   }
 
   @prompt(drummer)
@@ -106,6 +106,33 @@ pub fn Model.read_book(edit self, drummer: DrummerId, wanted: Topic?) {
 
 fn Model.latest(self, clue: Clue, count: Int) -> List<Entry> {
   @history.filter(each => each.0 == clue).map(each => each.1).last_items(count).reversed()
+}
+
+// What everyone is reminded of with the stretch's phrase number `at`, counting from 0.
+fn Model.echo(self, at: Int) -> Echo? {
+  if at == @parts.size - 1 { return none }
+  (topic, clues) = book_order[Int(@parts[at].topic)]
+  phrase = @plays[at].phrase
+  runs = clues.map(clue => @latest(clue, 6).map(entry => shared_run(entry.phrase, phrase)))
+  longest = try runs.join([]).max()
+  if longest == 0 { return none }
+
+  var tallies = List<Tally>()
+  for count in reverse 1..=6 {
+    for position, clue in clues {
+      if runs[position].count(run => run == longest) == count {
+        tallies.push(Tally { clue, count })
+      }
+    }
+  }
+
+  Echo { topic, opening: Phrase { strokes: copy phrase.strokes[..longest] }, tallies }
+}
+
+fn shared_run(a: Phrase, b: Phrase) -> Int {
+  var run = 0
+  while run < a.strokes.size and a.strokes.get(run) == b.strokes.get(run) { run += 1 }
+  run
 }
 
 pub fn Model.go(edit self, deal: fn() -> Deal) {
@@ -145,7 +172,7 @@ fn Model.let_apprentices_play(edit self) {
 fn Model.sound(edit self, drummer: DrummerId, phrase: Phrase) {
   street = @street else panic("it's someone's turn")
   @plays.push(Play { place: @place_of(drummer), phrase })
-  @tell_crew(:played(@plays))
+  @tell_crew(:played(@plays, @echo(@plays.size - 1)))
   if @plays.size < @parts.size {
     for each in copy @crew { @prompt(each) }
     return

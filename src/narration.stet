@@ -19,7 +19,7 @@ pub fn text(notice: Notice, turn_length: Duration) -> Text {
     :set_off(progress, parts) => set_off(progress, parts)
     :told(view, reminder) => told(view, reminder)
     :watching => "You're watching this stretch, and will drum in the next.\n\n"
-    :played(plays) => played(plays)
+    :played(plays, echo) => played(plays) + (echo.map(book_text.phrase_reminder) else "")
     :your_turn(view) => your_turn(view, turn_length)
     :waiting_for(place) => "{place.title} lifts the sticks...\n"
     :turned(outcome, before, after, begins_book) => turned(outcome, before, after, begins_book)

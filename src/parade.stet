@@ -6,7 +6,7 @@
 part secrecy
 
 import random
-import ./book { Book, Section }
+import ./book { Book, Echo, Section }
 import ./phrase { Phrase }
 import ./place { Place, max_crew, min_crew }
 import ./route { Progress }
@@ -26,7 +26,7 @@ pub type Notice =
   | set_off(progress: Progress, parts: List<Part>)
   | told(View, reminder: List<Phrase>)
   | watching
-  | played(List<Play>)  // The last of these is the new one.
+  | played(List<Play>, Echo?)  // The last play is the new one.
   | your_turn(View)
   | waiting_for(Place)
   | turned(outcome: Outcome, before: Progress, after: Progress, begins_book: Bool)
@@ -156,7 +156,10 @@ pub fn Parade.look(self, drummer: DrummerId) -> List<Letter> {
   var notices: List<Notice> = [:seated(place)]
   if @stretch is some(stretch) {
     notices += [:set_off(@progress, stretch.parts), briefing(stretch, @book.value, place)]
-    notices += List.filled_by(stretch.plays.size, at => Notice.played(copy stretch.plays[..at + 1]))
+    notices += List.filled_by(
+      stretch.plays.size,
+      at => hearing(stretch.parts, stretch.plays[..at + 1], @book.value),
+    )
     notices.push(prompt(stretch, place))
   } else {
     notices.push(:resting(@crew.size, @progress))
@@ -230,7 +233,7 @@ pub fn Parade.play(edit self, drummer: DrummerId, take phrase: Phrase) -> List<L
 
   var stretch = @stretch else fail Refusal.not_moving
   stretch.play(@place_of(drummer), phrase) catch _ { fail Refusal.out_of_turn }
-  heard = @tell_all(:played(stretch.plays))
+  heard = @tell_all(hearing(stretch.parts, stretch.plays, @book.value))
   outcome = stretch.outcome() else {
     @stretch = stretch
     return heard + @tell_each(place => prompt(stretch, place))
@@ -314,6 +317,13 @@ fn briefing(stretch: Stretch, book: Book, place: Place) -> Notice {
   :told(view, if is_last { [] } else { book.latest_phrases(view.clue) })
 }
 
+// Tells of the last of `plays`. The stretch's last phrase warns nobody, and so has no echo.
+fn hearing(parts: [Part], plays: [Play], book: Book) -> Notice {
+  at = plays.size - 1
+  is_last = plays.size == parts.size
+  :played(plays, if is_last { none } else { book.echo(parts[at].topic, plays[at].phrase) })
+}
+
 fn prompt(stretch: Stretch, place: Place) -> Notice {
   proved require stretch.plays.size < stretch.parts.size
   claim if stretch.parts.get(stretch.plays.size) is some(next) {
@@ -392,19 +402,19 @@ spec fn Parade.has_told(self, before: Parade, phrase: Phrase, letters: [Letter])
   size = before.crew.size
   if @stretch is some(now) {
     letters.size == 2 * size
-      and @is_round(letters[..size], _ => :played(now.plays))
+      and @is_round(letters[..size], _ => hearing(now.parts, now.plays, @book.value))
       and @is_round(letters[size..], place => prompt(now, place))
   } else {
     announced = (2 + size - was.parts.size) * size
     settled = letters.size - @crew.size
     announced <= settled
       and (announced == settled or not was.leavers.is_empty())
-      and letters[0].notice is :played(heard)
+      and letters[0].notice is :played(heard, none)
       and heard == plays
       and letters[size].notice is :turned(outcome, _, _, begins_book)
       and reveals(outcome, was, plays)
       and begins_book == (before.book.is_empty() and not @book.is_empty())
-      and before.is_round(letters[..size], _ => :played(heard))
+      and before.is_round(letters[..size], _ => :played(heard, none))
       and before.is_round(
         letters[size..2 * size],
         _ => :turned(outcome, before.progress, @progress, begins_book),
@@ -432,7 +442,7 @@ spec fn Parade.is_account(self, place: Place, letters: [Letter]) -> Bool {
       and letters[1].notice == :set_off(@progress, stretch.parts)
       and letters[2].notice == briefing(stretch, @book.value, place)
       and (every at in 3..letters.size - 1 {
-        letters[at].notice is :played(plays) and plays == stretch.plays[..at - 2]
+        letters[at].notice == hearing(stretch.parts, stretch.plays[..at - 2], @book.value)
       })
       and letters[letters.size - 1].notice == prompt(stretch, place)
   } else {

@@ -84,7 +84,7 @@ test "a drummer who leaves keeps their place until the corner, and then the last
 
   _ = parade.play(DrummerId(2), parse("don"))
   expect notices_to(DrummerId(3), parade.play(DrummerId(3), parse("don"))) is [
-    :played(_),
+    :played(_, _),
     :turned(_, _, _, _),
     :left(:carp),
     :moved(:hare, :carp),
@@ -117,11 +117,11 @@ test "the crew is told of a watcher at the corner, before any leaver climbs down
   for id in 0..2 { _ = parade.play(DrummerId(id), parse("ka")) }
   var deserted = copy parade
   expect notices_to(DrummerId(0), parade.play(DrummerId(2), parse("ka")))
-    is [:played(_), :turned(_, _, _, _), :joined(:hare), :resting(4, _)]
+    is [:played(_, _), :turned(_, _, _, _), :joined(:hare), :resting(4, _)]
 
   _ = deserted.leave(DrummerId(2))
   expect notices_to(DrummerId(0), deserted.let_apprentices_play()) is [
-    :played(_),
+    :played(_, _),
     :turned(_, _, _, _),
     :joined(:hare),
     :left(:fox),
@@ -145,8 +145,8 @@ test "look repeats a drummer's clue and every phrase so far, to that drummer alo
       Notice.seated(:fox),
       :set_off(Progress {}, view.parts),
       :told(view, []),
-      :played([plays[0]]),
-      :played(plays),
+      :played([plays[0]], none),
+      :played(plays, none),
       :your_turn(view),
     ].map(notice => Letter { to: DrummerId(2), notice })
 }
