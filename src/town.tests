@@ -1,4 +1,8 @@
+import random
+import ./phrase { parse }
 import ./route { Progress }
+import ./street { Clue }
+import ./stretch
 
 fn empty_town() -> Town { Town { clock: TurnClock.new(3m) } }
 
@@ -169,4 +173,156 @@ test "a drummer who has run out of time can't act on their float, or on the next
 
   town.leave(edit tx, seats[late])
   expect town.floats.get("heron") == before and not town.outboxes.has(seats[late].drummer)
+}
+
+// Starts a stretch of three drummers, with a seed that deals these clues in the order of play.
+fn Town.set_off_on(edit self, edit tx: Tx, seat: Seat, clues: [Clue]) {
+  corner = @floats.at(seat.float).progress.corner % 8
+  for seed in 0..10_000 {
+    var rng = random.new(seed)
+    dealt = stretch.deal(3, corner, edit rng)
+    if dealt.parts.filter_map(part => dealt.view(part.place)?.clue) == clues {
+      return @go(edit tx, seat, u64(seed))
+    }
+  }
+
+  panic("no seed deals those clues")
+}
+
+// Empties these outboxes, and returns the reminders that each had, with their lines joined up.
+fn Town.take_reminders(edit self, seats: [Seat]) -> List<List<Text>> {
+  seats.map(seat => reminders_in(@take_outbox(seat.drummer).text))
+}
+
+fn reminders_in(text: Str) -> List<Text> {
+  lines = text.lines()
+  var found = List<Text>()
+  for at, line in lines {
+    if line.contains(" before, ") { found.push("{line.trim()} {lines[at + 1].trim()}") }
+  }
+
+  found
+}
+
+fn for_clue(phrases: Str) -> Text {
+  "What we've played for this clue before, newest first: {phrases}"
+}
+
+fn for_phrase(opening: Str, topic: Str, clues: Str) -> Text {
+  "We've opened with \"{opening}\" before, when the {topic} was: {clues}"
+}
+
+fn each_of(count: Size, reminder: Text) -> List<List<Text>> {
+  List.filled_by(count, _ => [reminder])
+}
+
+// Returns what the book says below its heading, or that it has nothing to show.
+fn Town.book_lines(edit self, edit tx: Tx, seat: Seat, topic: Topic? = none) -> List<Text> {
+  _ = @take_outbox(seat.drummer)
+  @read_book(edit tx, seat, topic)
+  shown = @take_outbox(seat.drummer).text
+  shown.lines().filter(line => not line.starts_with("Our phrase book")).map(line => Text(line))
+}
+
+test "a crew fills its book over four stretches, and is reminded of it" {
+  var town = empty_town(), tx = Tx.for_test()
+  var crew = List.filled_by(3, _ => town.join(edit tx, "heron"))
+  [crane, carp, fox] = copy crew else panic("three joined")
+
+  // On Ropemakers' Row, there's nothing to remember until the corner.
+  town.set_off_on(edit tx, crane, [:slope(:downhill), :turn(:left), :tilt(1)])
+  town.play(edit tx, crane, parse("don ka"))
+  town.play(edit tx, carp, parse("doko"))
+  expect town.take_reminders(crew) == [[], [], []]
+  expect town.book_lines(edit tx, carp) == ["The phrase book is empty. It fills at each corner."]
+  town.play(edit tx, fox, parse("don ka"))
+  for seat in crew {
+    seen = town.take_outbox(seat.drummer).text
+    expect seen.contains("= lean 0\n") and seen.count("Type book") == 1 and reminders_in(seen) == []
+  }
+
+  expect town.book_lines(edit tx, fox) == ["slope downhill  don ka", "turn  left      doko"]
+  expect town.book_lines(edit tx, fox, :tilt) == ["The phrase book has nothing on the tower yet."]
+
+  // In Eel Market, Carp has a clue that's in the book.
+  town.set_off_on(edit tx, crane, [:slope(:downhill), :turn(:right), :tilt(0)])
+  expect town.take_reminders(crew) == [[], [for_clue("don ka")], []]
+  town.play(edit tx, carp, parse("don ka don"))
+  expect town.take_reminders(crew) == each_of(3, for_phrase("don ka", "slope", "downhill (once)"))
+  town.play(edit tx, fox, parse("ka"))
+  town.play(edit tx, crane, parse("don don"))
+  spilled = town.take_outbox(crane.drummer).text
+  expect spilled.contains("= lean 5 left\n") and not spilled.contains("book")
+  expect town.take_reminders(crew) == [[], [], []]
+  downhill: List<Text> = [
+    "slope downhill  don ka don           Carp    spill",
+    "                don ka               Crane   upright",
+  ]
+  expect town.book_lines(edit tx, crane, :slope) == downhill
+
+  // In Bathhouse Lane, Carp is last, and an apprentice plays for Crane.
+  town.set_off_on(edit tx, crane, [:slope(:level), :tilt(-2), :turn(:left)])
+  expect town.take_reminders(crew) == [[], [], []]
+  town.leave(edit tx, crane)
+  town.play(edit tx, fox, parse("don doko"))
+  expect town.take_reminders([carp, fox])
+    == each_of(2, for_phrase("don", "slope", "downhill (twice)"))
+  town.play(edit tx, carp, parse("doko doko"))
+  moved = town.take_outbox(fox.drummer).text
+  expect moved.contains("= lean 1 left\n") and moved.contains("You are Crane")
+  expect reminders_in(moved) == []
+  expect town.book_lines(edit tx, carp, :slope)
+    == [Text("slope level     don doko             Fox     upright")] + downhill
+
+  // A newcomer has the whole book.
+  newcomer = town.join(edit tx, "heron")
+  crew = [fox, carp, newcomer]
+  expect town.book_lines(edit tx, newcomer) == [
+    "slope level     don doko",
+    "slope downhill  don ka don | don ka",
+    "turn  left      doko",
+    "turn  right     ka",
+  ]
+
+  // On Seven Cats Bridge, an apprentice's ka gets the same reminder as a drummer's.
+  town.set_off_on(edit tx, carp, [:turn(:left), :slope(:uphill), :tilt(0)])
+  expect town.take_reminders(crew) == [[for_clue("doko")], [], []]
+  if each(true, false) { town.leave(edit tx, fox) } else { town.play(edit tx, fox, parse("ka")) }
+  (phrase, second) = each(
+    ("don don", for_phrase("don", "slope", "downhill (twice), level (once)")),
+    ("don doko ka", for_phrase("don doko", "slope", "level (once)")),
+  )
+  town.play(edit tx, carp, parse(phrase))
+  both: List<Text> = [for_phrase("ka", "turn", "right (once)"), second]
+  expect town.take_reminders([carp, newcomer]) == [both, both]
+  town.look(edit tx, newcomer)
+  watcher = town.join(edit tx, "heron")
+  expect town.take_reminders([carp, newcomer, watcher]) == [[], both, both]
+}
+
+test "a book lasts into the next parade, where old entries fade, and look repeats both reminders" {
+  var town = empty_town(), tx = Tx.for_test()
+  crew = List.filled_by(3, _ => town.join(edit tx, "heron"))
+
+  // The turn's drummer plays last in the first three stretches, and first in the other seven.
+  played: List<Str> = ["ka", "ka", "ka", "ka", "doko", "don", "ka ka", "don", "don", "ka doko"]
+  for count, phrase in played {
+    var clues: List<Clue> = [:turn(:left), :slope(:level), :tilt(0)]
+    if count < 3 { clues.reverse() }
+    town.set_off_on(edit tx, crew[0], clues)
+    for turn in 0..3 {
+      town.play(edit tx, crew[(count % 8 + turn) % 3], parse(phrase))
+    }
+  }
+
+  expect town.book_lines(edit tx, crew[2]).has("turn  left      ka doko | don | don")
+  expect town.book_lines(edit tx, crew[2], :turn).map(line => line[16..36].trim())
+    == ["ka doko", "don", "don", "ka ka", "don", "doko"]
+
+  town.set_off_on(edit tx, crew[0], [:turn(:left), :slope(:level), :tilt(0)])
+  town.play(edit tx, crew[2], parse("ka"))
+  both: List<Text> = [for_clue("ka doko | don | don"), for_phrase("ka", "turn", "left (twice)")]
+  expect town.take_reminders(crew[2..]) == [both]
+  town.look(edit tx, crew[2])
+  expect town.take_reminders(crew[2..]) == [both]
 }
