@@ -20,7 +20,8 @@ A turn lasts three minutes at most. `--turn-seconds N` sets another length, from
 | `join night heron` | Climb onto the float of that name. Friends type the same name, and so could a stranger who guesses it. |
 | `go` | Start the next stretch, once three or more are aboard. |
 | `don doko ka` | Drum a phrase of one to four syllables, in your turn. |
-| `look`, `help`, `quit` | See your clue again, read the rules, or leave. |
+| `book`, `book slope` | Read your float's phrase book, or all that it has on one topic. |
+| `look`, `help`, `quit` | See your clue and reminders again, read the rules, or leave. |
 
 A stretch that has begun always reaches its corner. If you leave before you've played, or run out of time
 and are disconnected, an apprentice plays one `ka` for you. Your crew only finds out at the corner.
@@ -41,6 +42,31 @@ stretches, everyone gets a private clue and plays one phrase. The lean at the co
 A lean of up to 1 is upright. Each step beyond that costs one of your 40 lanterns, and the parade goes
 on. Then you all see what everybody knew. `don ka` and `ka don` weigh the same, but what they mean is
 up to you. And the last drummer can only push one way, so leave them something to push back.
+
+### The phrase book
+
+Each float keeps a book of its drum language, for as long as anyone is aboard. At each corner, every phrase
+is entered under the clue that its drummer had, except an apprentice's `ka` and the last of the stretch.
+Each clue keeps its latest six entries, so old habits fade. Nobody can write in the book or clear it.
+
+Anyone aboard can type `book` at any time, and nobody else knows. It shows each clue's latest three phrases:
+
+    slope level     don doko
+    slope downhill  don ka don | don ka
+    turn  left      doko
+
+`book slope`, `book turn`, `book tower`, `book wind` and `book crowd` show all of that topic's entries, each
+with its drummer's place and whether the corner was upright or a spill.
+
+The book also reminds you as you play. With your clue, you alone see its latest three phrases, unless you're
+last. And with each phrase but the last, everyone sees which clues on that drummer's topic have been played
+with the same opening. It goes by the longest opening that's in the book:
+
+    Carp: DON DON  (6 right; drums so far: 5 right)
+      We've opened with "don" before, when the slope was:
+        downhill (twice), level (once)
+
+That's history, and may mislead. This time, Carp may be trying to say uphill.
 
 ## How sure it is
 

@@ -29,7 +29,12 @@ pub fn rules(turn_length: Duration) -> Text {
     A turn lasts {words.duration(turn_length)} at most. Then an apprentice plays ka for you.
     The last drummer can only push one way, so leave them something to push back.
     Each step of lean past 1 costs a lantern, and the parade always goes on.
-    Commands: join NAME, go, look (see your clue again), help, quit.
+    At each corner, your float's phrase book notes what was played for each clue.
+    It reminds you of your clue's latest phrases, and tells everyone which clues a
+    phrase's opening has been used for. That's only history, and may mislead.
+      book        shows the latest three phrases for each clue.
+      book TOPIC  shows up to six, for slope, turn, tower, wind or crowd.
+    Commands: join NAME, go, look (see your clue again), book, help, quit.
 
     """
 }

@@ -13,6 +13,17 @@ expect rules(3m).lines()[..11] == [
   "Each step of lean past 1 costs a lantern, and the parade always goes on.",
 ]
 
+expect rules(3m).lines()[11..] == [
+  "At each corner, your float's phrase book notes what was played for each clue.",
+  "It reminds you of your clue's latest phrases, and tells everyone which clues a",
+  "phrase's opening has been used for. That's only history, and may mislead.",
+  "  book        shows the latest three phrases for each clue.",
+  "  book TOPIC  shows up to six, for slope, turn, tower, wind or crowd.",
+  "Commands: join NAME, go, look (see your clue again), book, help, quit.",
+]
+
+expect rules(599s).lines().all(line => line.size <= 80)
+
 expect bad_phrase(:too_many_strokes) == "A phrase has 1 to 4 syllables. Nobody heard that.\n"
 expect refused(:already_moving) == "The float is already moving.\n"
 expect refused(:not_moving) == "The float is resting, and so are the drums. Type go to start.\n"
