@@ -4,7 +4,7 @@
 import ./phrase { Phrase }
 import ./place { Place, Side }
 import ./street { Clue, Topic }
-import ./stretch { Outcome, is_upright }
+import ./stretch { Outcome, is_true_of, is_upright }
 
 const max_entries = 6  // For each clue.
 const max_latest = 3
@@ -20,17 +20,30 @@ pub data Echo { topic: Topic, opening: Phrase, tallies: List<Tally> }
 pub data Tally { clue: Clue, count: Int }
 
 pub type Book { entries: Map<Clue, List<Entry>> = Map() }
+  claim every _, entries in @entries { 1 <= entries.size <= 6 }
 
-pub fn Book.new() -> Book { Book {} }
+pub fn Book.new() -> Book {
+  claim result.is_empty()
+
+  Book {}
+}
 
 pub fn Book.is_empty(self) -> Bool { @entries.is_empty() }
 
 // The newest comes first.
-pub fn Book.under(self, clue: Clue) -> List<Entry> { @entries.get(clue) else [] }
+pub fn Book.under(self, clue: Clue) -> [Entry] {
+  if @entries.get(clue) is some(entries) { entries } else { [] }
+}
 
 // The last phrase of a stretch warns nobody, and an apprentice's means nothing.
 pub fn Book.record(edit self, outcome: Outcome) {
+  proved require outcome.plays.size == outcome.parts.size >= 1
+  proved require outcome.parts.all_distinct(part => part.topic)
+  claim @has_recorded(old self, outcome, outcome.plays.size - 1)
+
   for at in 0..outcome.plays.size - 1 {
+    invariant @has_recorded(old self, outcome, at)
+
     play = outcome.plays[at]
     if outcome.apprenticed.has(play.place) { continue }
     entry = Entry { phrase: play.phrase, place: play.place, was_upright: is_upright(outcome.lean) }
@@ -39,6 +52,9 @@ pub fn Book.record(edit self, outcome: Outcome) {
 }
 
 fn Book.enter(edit self, clue: Clue, take entry: Entry) {
+  claim @under(clue) == ([old entry] + (old self).under(clue)).first_items(6)
+  claim every other: Clue { other == clue or @under(other) == (old self).under(other) }
+
   edit entries = @entries.get_or_insert(clue, [])
   entries.insert(0, entry)
   entries.truncate(max_entries)
@@ -89,6 +105,21 @@ pub fn Book.echo(self, topic: Topic, phrase: Phrase) -> Echo? {
 }
 
 fn Book.count_beginning(self, clue: Clue, opening: Phrase) -> Int {
-  entries = @entries.get(clue) else return 0
-  entries.count(entry => entry.phrase.strokes.starts_with(opening.strokes))
+  @under(clue).count(entry => entry.phrase.strokes.starts_with(opening.strokes))
+}
+
+// Whether the book has gained just what drummers played among a corner's first `count` phrases.
+// Each is under the clue that was true of its drummer's topic, where it pushes out any seventh.
+pub spec fn Book.has_recorded(self, before: Book, outcome: Outcome, count: Int) -> Bool {
+  every clue: Clue {
+    if outcome.parts.find_where(part => is_true_of(outcome.street, part.topic, clue)) is some(at)
+        and at < count
+        and outcome.plays.get(at) is some(play)
+        and not outcome.apprenticed.has(play.place) {
+      entry = Entry { phrase: play.phrase, place: play.place, was_upright: outcome.lean.abs() <= 1 }
+      @under(clue) == ([entry] + before.under(clue)).first_items(6)
+    } else {
+      @under(clue) == before.under(clue)
+    }
+  }
 }

@@ -77,7 +77,13 @@ pub type Parade {
     }
   }
 
+  // Only a corner changes the book.
+  claim every method {
+    identical(@book, old @book) or (old @is_at_last_phrase() and @stretch is none)
+  }
+
 pub fn Parade.new() -> Parade {
+  claim result.book.is_empty()
   claim result.crew.is_empty() and result.progress == Progress { corner: 0, lanterns: 40 }
 
   Parade { book: Frozen.of(Book.new()) }
@@ -170,6 +176,8 @@ pub fn Parade.look(self, drummer: DrummerId) -> List<Letter> {
 
 // Shows a drummer one topic of the phrase book, or else a summary of it all.
 pub fn Parade.read_book(self, drummer: DrummerId, topic: Topic?) -> List<Letter> {
+  claim result.size == 1 and result[0].to == drummer
+
   notice: Notice = match topic {
     some(about) => :book_page(about, @book.page(about))
     none => :book_summary(@book.summary())
@@ -185,7 +193,7 @@ pub fn Parade.go(edit self, seed: u64) -> List<Letter> fails Refusal {
   // Three drummers can always go on, however many lanterns they've lost.
   claim succeeds == (old @stretch is none and @crew.size >= 3)
   claim @crew == old @crew
-  claim if fails { self == old self }
+  claim if fails { identical(self, old self) }
   claim if succeeds and old @progress.corner == 8 {
     @progress.corner == 0 and @progress.lanterns == 40
   } else {
@@ -226,7 +234,7 @@ pub fn Parade.play(edit self, drummer: DrummerId, take phrase: Phrase) -> List<L
   // No spill throws anyone off, and a phrase that's refused changes nothing.
   claim every other: DrummerId { @is_aboard(other) == (old self).is_aboard(other) }
   claim if old @stretch is some(was) and was.leavers.is_empty() { @crew == old @crew }
-  claim if fails { self == old self }
+  claim if fails { identical(self, old self) }
   claim succeeds == old @is_turn_of(drummer)
   claim if succeeds { @has_taken(old self, old phrase) }
   claim if succeeds { @has_told(old self, old phrase, result) }
@@ -255,7 +263,7 @@ pub fn Parade.play(edit self, drummer: DrummerId, take phrase: Phrase) -> List<L
 // it after each move until it does.
 pub fn Parade.stand_in(edit self) -> List<Letter>? fails nothing {
   claim (result is not none) == old @awaits_apprentice()
-  claim if result is none { self == old self }
+  claim if result is none { identical(self, old self) }
   claim every other: DrummerId { @is_aboard(other) == (old self).is_aboard(other) }
 
   // The float ends up, and the crew is told, just as if the leaver had played a single ka.
@@ -271,12 +279,14 @@ pub fn Parade.stand_in(edit self) -> List<Letter>? fails nothing {
 fn Parade.see_off(edit self, leavers: [Place]) -> List<Letter> {
   proved require @stretch is none
   claim @stretch is none and @progress == old @progress and are_about_places(result)
+  claim identical(@book, old @book)
   claim if leavers.is_empty() { @crew == old @crew and result.is_empty() }
   claim every other: DrummerId { @crew.has(other) == stays(old @crew, leavers, other, 0) }
 
   var letters = List<Letter>()
   for at in reverse 0..@crew.size {
     invariant @stretch is none and @progress == old @progress and are_about_places(letters)
+    invariant identical(@book, old @book)
     invariant if leavers.is_empty() { @crew == old @crew and letters.is_empty() }
     invariant at <= @crew.size and @crew[..at] == (old @crew)[..at]
     invariant every other: DrummerId { @crew.has(other) == stays(old @crew, leavers, other, at) }
@@ -307,7 +317,13 @@ fn Parade.vacate(edit self, place: Place) -> List<Letter> {
 // The last to play has nobody to warn, and so isn't reminded how the crew has put their clue.
 fn briefing(stretch: Stretch, book: Book, place: Place) -> Notice {
   claim if Int(place) < stretch.parts.size {
-    result is :told(view, _) and stretch.is_view_of(place, view)
+    result is :told(view, reminder)
+      and stretch.is_view_of(place, view)
+      and if stretch.parts[stretch.parts.size - 1].place == place {
+        reminder.is_empty()
+      } else {
+        reminder == book.under(view.clue).first_items(3).map(entry => entry.phrase)
+      }
   } else {
     result is :watching
   }
@@ -319,6 +335,11 @@ fn briefing(stretch: Stretch, book: Book, place: Place) -> Notice {
 
 // Tells of the last of `plays`. The stretch's last phrase warns nobody, and so has no echo.
 fn hearing(parts: [Part], plays: [Play], book: Book) -> Notice {
+  proved require 1 <= plays.size <= parts.size
+  claim result is :played(heard, echo)
+    and heard == plays
+    and (plays.size < parts.size or echo is none)
+
   at = plays.size - 1
   is_last = plays.size == parts.size
   :played(plays, if is_last { none } else { book.echo(parts[at].topic, plays[at].phrase) })
@@ -413,6 +434,7 @@ spec fn Parade.has_told(self, before: Parade, phrase: Phrase, letters: [Letter])
       and heard == plays
       and letters[size].notice is :turned(outcome, _, _, begins_book)
       and reveals(outcome, was, plays)
+      and @book.has_recorded(before.book.value, outcome, plays.size - 1)
       and begins_book == (before.book.is_empty() and not @book.is_empty())
       and before.is_round(letters[..size], _ => :played(heard, none))
       and before.is_round(

@@ -12,17 +12,20 @@ type Reply = sent(List<Letter>) | refused(Refusal)
 // The streets may differ in anything but the viewer's own clue. A watcher has none. The floats may
 // also differ in which drummers have left.
 spec fn look_alike(a: Parade, b: Parade, viewer: DrummerId) -> Bool {
-  a.crew == b.crew and a.progress == b.progress and match (a.stretch, b.stretch) {
-    (none, none) => true
-    (some(here), some(there)) => here.parts == there.parts
-      and here.plays == there.plays
-      and every part in here.parts {
-        if a.crew.get(Int(part.place)) == viewer {
-          agree_on(part.topic, here.hidden_street(), there.hidden_street())
+  a.crew == b.crew
+    and a.progress == b.progress
+    and identical(a.book, b.book)
+    and match (a.stretch, b.stretch) {
+      (none, none) => true
+      (some(here), some(there)) => here.parts == there.parts
+        and here.plays == there.plays
+        and every part in here.parts {
+          if a.crew.get(Int(part.place)) == viewer {
+            agree_on(part.topic, here.hidden_street(), there.hidden_street())
+          }
         }
-      }
-    else => false
-  }
+      else => false
+    }
 }
 
 // Even the number and order of other people's letters is the same, and so is any refusal.
@@ -47,6 +50,21 @@ pub fn look_keeps_secrets(
 
   here = Reply.sent(a.look(actor))
   there = Reply.sent(b.look(actor))
+  proof_only(read_alike(here, there, viewer))
+}
+
+pub fn read_book_keeps_secrets(
+  a: Parade,
+  b: Parade,
+  viewer: DrummerId,
+  actor: DrummerId,
+  topic: Topic?,
+) -> ProofOnly<Bool> fails nothing {
+  proved require look_alike(a, b, viewer)
+  claim result
+
+  here = Reply.sent(a.read_book(actor, topic))
+  there = Reply.sent(b.read_book(actor, topic))
   proof_only(read_alike(here, there, viewer))
 }
 

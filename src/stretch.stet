@@ -92,7 +92,7 @@ pub spec fn Stretch.is_view_of(self, place: Place, view: View) -> Bool {
   }
 }
 
-spec fn is_true_of(street: Street, topic: Topic, clue: Clue) -> Bool {
+pub spec fn is_true_of(street: Street, topic: Topic, clue: Clue) -> Bool {
   match clue {
     :slope(slope) => topic is :slope and slope == street.slope
     :turn(side) => topic is :turn and side == street.turn
