@@ -41,6 +41,13 @@ pub fn Book.record(edit self, outcome: Outcome) {
   proved require outcome.parts.all_distinct(part => part.topic)
   claim @has_recorded(old self, outcome, outcome.plays.size - 1)
 
+  // The book never puts words in anyone's mouth.
+  claim every clue: Clue {
+    every entry in @under(clue) {
+      (old self).under(clue).has(entry) or was_played(entry, clue, outcome)
+    }
+  }
+
   for at in 0..outcome.plays.size - 1 {
     invariant @has_recorded(old self, outcome, at)
 
@@ -76,6 +83,15 @@ table clues_on(topic: Topic) -> List<Clue> {
 
 // All of a topic's entries. A clue that has none is left out.
 pub fn Book.page(self, topic: Topic) -> List<Section> {
+  claim every section in result {
+    section.clue.topic() == topic and section.entries == @under(section.clue)
+  }
+
+  claim every clue: Clue {
+    result.any(section => section.clue == clue)
+      == (clue.topic() == topic and not @under(clue).is_empty())
+  }
+
   clues_on(topic)
     .map(clue => Section { clue, entries: @under(clue) })
     .filter(section => not section.entries.is_empty())
@@ -83,6 +99,8 @@ pub fn Book.page(self, topic: Topic) -> List<Section> {
 
 // The latest entries of each clue that has any.
 pub fn Book.summary(self) -> List<Section> {
+  claim every section in result { section.entries == @under(section.clue).first_items(3) }
+
   Topic.all
     .flat_map(topic => @page(topic))
     .map(section => Section { ..section, entries: copy section.entries.first_items(max_latest) })
@@ -91,6 +109,18 @@ pub fn Book.summary(self) -> List<Section> {
 // Goes by the longest opening that `phrase` shares with any entry on the topic, since the end of a
 // phrase is often just weight. Returns none if no entry shares even its first stroke.
 pub fn Book.echo(self, topic: Topic, phrase: Phrase) -> Echo? {
+  claim if result is some(echo) {
+    echo.topic == topic
+      and phrase.strokes.starts_with(echo.opening.strokes)
+      and not echo.tallies.is_empty()
+      and every tally in echo.tallies {
+        tally.clue.topic() == topic
+          and tally.count > 0
+          and tally.count == @under(tally.clue)
+            .count(entry => entry.phrase.strokes.starts_with(echo.opening.strokes))
+      }
+  }
+
   for last in reverse 0..phrase.strokes.size {
     opening = Phrase { strokes: copy phrase.strokes[..last + 1] }
     tallies = clues_on(topic)
@@ -121,5 +151,14 @@ pub spec fn Book.has_recorded(self, before: Book, outcome: Outcome, count: Int) 
     } else {
       @under(clue) == before.under(clue)
     }
+  }
+}
+
+spec fn was_played(entry: Entry, clue: Clue, outcome: Outcome) -> Bool {
+  not outcome.apprenticed.has(entry.place) and any at, play in outcome.plays {
+    play.place == entry.place
+      and play.phrase == entry.phrase
+      and outcome.parts.get(at) is some(part)
+      and is_true_of(outcome.street, part.topic, clue)
   }
 }

@@ -3,7 +3,7 @@
 // The float rests before each stretch, until a drummer says go. Each change returns the letters
 // that tell the crew about it. A Notice holds no text, so nothing that's typed can reach the
 // others.
-part secrecy
+part secrecy, book_steers_nothing
 
 import random
 import ./book { Book, Echo, Section }
@@ -74,6 +74,16 @@ pub type Parade {
       } else {
         old @is_at_last_phrase() and @progress.corner == old @progress.corner + 1
       }
+    }
+  }
+
+  // An apprentice's phrase is never passed off as a drummer's, nor the other way round.
+  claim every method {
+    if old @stretch is some(was) and @stretch is some(now) {
+      now.apprenticed
+        == if now.plays == was.plays { was.apprenticed } else { apprenticed_with(was, now.plays) }
+    } else if @stretch is some(dealt) {
+      dealt.leavers.is_empty() and dealt.apprenticed.is_empty()
     }
   }
 
@@ -177,6 +187,11 @@ pub fn Parade.look(self, drummer: DrummerId) -> List<Letter> {
 // Shows a drummer one topic of the phrase book, or else a summary of it all.
 pub fn Parade.read_book(self, drummer: DrummerId, topic: Topic?) -> List<Letter> {
   claim result.size == 1 and result[0].to == drummer
+  claim match result[0].notice {
+    :book_page(about, sections) => topic == about and sections == @book.page(about)
+    :book_summary(sections) => topic is none and sections == @book.summary()
+    else => false
+  }
 
   notice: Notice = match topic {
     some(about) => :book_page(about, @book.page(about))
@@ -279,14 +294,14 @@ pub fn Parade.stand_in(edit self) -> List<Letter>? fails nothing {
 fn Parade.see_off(edit self, leavers: [Place]) -> List<Letter> {
   proved require @stretch is none
   claim @stretch is none and @progress == old @progress and are_about_places(result)
-  claim identical(@book, old @book)
+  claim identical(@book, old @book) and @crew == crew_without(old @crew, leavers, 0)
   claim if leavers.is_empty() { @crew == old @crew and result.is_empty() }
   claim every other: DrummerId { @crew.has(other) == stays(old @crew, leavers, other, 0) }
 
   var letters = List<Letter>()
   for at in reverse 0..@crew.size {
     invariant @stretch is none and @progress == old @progress and are_about_places(letters)
-    invariant identical(@book, old @book)
+    invariant identical(@book, old @book) and @crew == crew_without(old @crew, leavers, at)
     invariant if leavers.is_empty() { @crew == old @crew and letters.is_empty() }
     invariant at <= @crew.size and @crew[..at] == (old @crew)[..at]
     invariant every other: DrummerId { @crew.has(other) == stays(old @crew, leavers, other, at) }
@@ -338,7 +353,12 @@ fn hearing(parts: [Part], plays: [Play], book: Book) -> Notice {
   proved require 1 <= plays.size <= parts.size
   claim result is :played(heard, echo)
     and heard == plays
-    and (plays.size < parts.size or echo is none)
+    and echo
+      == if plays.size < parts.size {
+        book.echo(parts[plays.size - 1].topic, plays[plays.size - 1].phrase)
+      } else {
+        none
+      }
 
   at = plays.size - 1
   is_last = plays.size == parts.size
@@ -402,6 +422,7 @@ spec fn Parade.has_taken(self, before: Parade, phrase: Phrase) -> Bool {
   if before.is_at_last_phrase() {
     lean = lean_by_the_rules(was.hidden_street(), plays)
     @stretch is none
+      and @crew == crew_without(before.crew, was.leavers, 0)
       and @progress.corner == before.progress.corner + 1
       and @progress.lanterns == lanterns_left(before.progress.lanterns, lean)
   } else {
@@ -412,6 +433,7 @@ spec fn Parade.has_taken(self, before: Parade, phrase: Phrase) -> Bool {
       and now.parts == was.parts
       and now.plays == plays
       and now.leavers == was.leavers
+      and now.apprenticed == apprenticed_with(was, plays)
   }
 }
 
@@ -486,6 +508,16 @@ spec fn stays(crew: [DrummerId], leavers: [Place], drummer: DrummerId, from: Int
   crew.find(drummer) is some(at) and (at < from or not leavers.any(place => Int(place) == at))
 }
 
+// The crew in the order of their places, once the leavers from place `from` on have climbed down.
+spec fn crew_without(crew: [DrummerId], leavers: [Place], from: Int) -> [DrummerId] {
+  decreases crew.size - from
+
+  if from < 0 or from >= crew.size { return crew }
+  rest = crew_without(crew, leavers, from + 1)
+  if from >= rest.size or not leavers.any(place => Int(place) == from) { return rest }
+  (rest[..from] + [rest[rest.size - 1]] + rest[from + 1..])[..rest.size - 1]
+}
+
 spec fn are_about_places(letters: [Letter]) -> Bool {
   every letter in letters { letter.notice is :left(_) | :moved(_, _) | :seated(_) }
 }
@@ -495,11 +527,15 @@ spec fn reveals(outcome: Outcome, stretch: Stretch, plays: [Play]) -> Bool {
     and outcome.parts == stretch.parts
     and outcome.plays == plays
     and outcome.lean == lean_by_the_rules(outcome.street, plays)
-    and plays.last() is some(last)
-    and outcome.apprenticed
-      == if stretch.leavers.has(last.place) {
-        stretch.apprenticed + [last.place]
-      } else {
-        stretch.apprenticed
-      }
+    and not plays.is_empty()
+    and outcome.apprenticed == apprenticed_with(stretch, plays)
+}
+
+// Those for whom an apprentice has played, once the last of `plays` has been added to a stretch.
+spec fn apprenticed_with(stretch: Stretch, plays: [Play]) -> [Place] {
+  if plays.last() is some(last) and stretch.leavers.has(last.place) {
+    stretch.apprenticed + [last.place]
+  } else {
+    stretch.apprenticed
+  }
 }
