@@ -19,14 +19,17 @@ fn main() {
   flooder = net.connect("127.0.0.1", port)
   flooder.add("join flood\n{"x".repeat(4 << 20)}\n{"help\n".repeat(10_000)}".bytes)
 
-  scores = tasks.map_index(crews * 5, player => {
+  endings = tasks.map_index(crews * 5, player => {
     socket = net.connect("127.0.0.1", port)
     var connection = listener.wrap_outgoing(socket.id(), 30s)
-    parade(edit connection, "crew {player / 5}")
+    score = parade(edit connection, "crew {player / 5}")
+    (score, read_book(edit connection))
   })
 
-  for crew in scores.chunks(5) {
-    if not crew.all(score => score == crew[0]) { panic("a crew disagrees on its score") }
+  for crew in endings.chunks(5) {
+    if not crew.all(ending => ending == crew[0]) {
+      panic("a crew disagrees on its score or its book")
+    }
   }
 
   if exec.stop(server, :term, 10s) is not :exited(0) { panic("the server didn't stop cleanly") }
@@ -50,4 +53,18 @@ fn parade(edit connection: Connection, float: Str) -> Text {
       return line
     }
   }
+}
+
+// Returns the lines that have phrases, from the summary and from every topic's page.
+fn read_book(edit connection: Connection) -> List<Text> {
+  connection.send("book\nbook slope\nbook turn\nbook tower\nbook wind\nbook crowd\nbook end\n")
+  var phrases = List<Text>()
+  loop {
+    line = connection.read_line(80).utf8_lossy()
+    if line.starts_with("Type book by itself") { break }
+    if line.contains("don ka") { phrases.push(line) }
+  }
+
+  if phrases.is_empty() { panic("a whole parade left the book empty") }
+  phrases
 }
