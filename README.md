@@ -90,6 +90,15 @@ Proved, for every street, phrase and order of moves:
   corner is judged as if the leaver had played `ka`.
 - **Leavers go unseen.** A drummer who leaves mid-stretch keeps their place, and no letter is sent. Until
   the last phrase, everyone's letters are the same as if they had stayed and played `ka`.
+- **The book is true.** It starts empty, and only changes at a corner, in the move that sends the reveal.
+  It gains just the phrases that drummers played, apart from the last, each with their place, under their
+  real clue and with how the corner went. Each clue keeps its latest six.
+- **The book is quoted faithfully.** `book` sends one letter, to its reader, and changes nothing. A topic's
+  page has all of its entries. What the summary shows for a clue, and the reminder with that clue, are its
+  latest three, and the last to play has no such reminder. Each count in a phrase's reminder is right.
+- **The book keeps secrets, and steers nothing.** What's said above of secret clues and unseen leavers
+  covers the book and both reminders. Two floats that differ only in their books, given the same moves and
+  seeds, have the same streets, phrases, turns and lanterns.
 - **Each deal is seeded** with 64 fresh bits from the system's random source.
 - **Nobody can manage alone.** Whatever your clue, any one choice of the whole crew's phrases spills on
   some street that fits it. The crew also spills on some street if nobody listens to anybody.
@@ -113,12 +122,15 @@ Only tested:
 - Who takes a leaver's place, what the crew is told about who came and went and about apprentices, and
   the reason given for a refusal. Every letter and refusal is compared with a plain model, in
   src/model.tests.
+- The book's order, and that its summary leaves no clue out. That a phrase's reminder is there when it
+  should be, has the longest opening and every clue for it, and puts the most first. The model checks these.
+- That the book and the reminders fit 80 columns, and a full summary 24 lines.
 - That the town has an apprentice play as soon as it's a leaver's turn.
 - The turn clock: that a turn ends on time whatever anyone does, that its drummer is warned, told why and
   disconnected, and that a phrase at the last moment is never played along with the apprentice's.
   test/stall.stet has 40 full crews stall at once on the built server.
-- That the town keeps each float and its lanterns while anyone is aboard, that a move goes to its
-  player's own float, and that each letter reaches its own player and nobody else.
+- That the town keeps each float, its lanterns and its book while anyone is aboard, that a move goes to
+  its player's own float, and that each letter reaches its own player and nobody else.
 - That the text and the picture say what the letters do. Every clue is checked word for word.
 - That nothing typed can be used as chat. A letter can't hold text, and tests check that a refused line
   reaches nobody.
@@ -127,7 +139,8 @@ Only tested:
 
 ## The code
 
-In src/, `phrase`, `place`, `street`, `stretch`, `route` and `parade` are the rules, and `fairness` and
-`secrecy` have proofs about them. `narration`, `recap`, `picture`, `words` and `help` write the text.
+In src/, `phrase`, `place`, `street`, `stretch`, `route`, `book` and `parade` are the rules, and `fairness`,
+`secrecy` and `book_steers_nothing` have proofs about them. `narration`, `recap`, `book_text`, `picture`,
+`words` and `help` write the text.
 `town` holds all the floats, `turn_clock` times their turns, `talk` and `command` serve a connection, and
 `main` starts the server.
