@@ -1,5 +1,11 @@
 # Notes
 
+## Open question
+Should `crew` show who has joined a moving float? The ticket "Show me my crew" lists watchers and counts
+their places. But then a drummer could signal their clue by coming and going on a spare connection,
+which breaks rule 5. So the rule is kept: until the corner, a watcher is only shown to themselves, and to
+a watcher in a later place, whose own name already gives them away.
+
 ## Rules that must always hold
 1. The lean is exactly the street plus the strokes played, each toward its drummer's side.
 2. Every street can be survived by a crew who all play, each knowing only their own clue and what
@@ -18,6 +24,9 @@
 10. Until the corner, nothing that the book or a reminder shows me depends on anyone else's clue, or on
     who has left.
 11. The book never changes a street, a lean, a lantern or a turn.
+12. `crew` changes nothing. Nobody else knows that I typed it, and no turn gets longer.
+13. The order that `crew` gives at rest is the one that `go` then uses, unless someone comes or goes
+    first.
 
 ## Other rules that a player would notice
 - The float only tips left and right. Every place around the top is on one of those sides.
@@ -65,3 +74,8 @@
   go in the book's order. It's worded as history, and never as what the street is now.
 - A reminder with nothing in it isn't shown. `look` repeats both kinds, and a watcher who joins sees
   those for the phrases so far. No line of the book or a reminder is over 80 columns.
+- `crew` has a line for each place that's taken, in the order of places, and then one on the free places.
+  That's at most seven lines of 80 columns. With any other word, it's refused as a bad phrase is.
+- Mid-stretch, `crew` shows a leaver as if they had stayed, and an apprentice's `ka` as their having
+  played. It counts an unseen watcher's place as free, and so always adds that someone else may have
+  joined, unless it shows all five.
