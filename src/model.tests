@@ -4,6 +4,7 @@ import ./book { Echo, Entry, Section, Tally }
 import ./parade { DrummerId, Notice, Refusal }
 import ./phrase { Phrase }
 import ./place { Place, Side }
+import ./roll_call { RollCall, Status }
 import ./route { Progress }
 import ./street { Clue, Street, Topic }
 import ./stretch { Outcome, Part, Play, View }
@@ -102,6 +103,28 @@ pub fn Model.read_book(edit self, drummer: DrummerId, wanted: Topic?) {
     drummer,
     if wanted is some(topic) { :book_page(topic, sections) } else { :book_summary(sections) },
   )
+}
+
+pub fn Model.call_roll(edit self, drummer: DrummerId) {
+  reader = @place_of(drummer)
+  var statuses = List<Status>()
+  for at, member in @crew {
+    if @street is none {
+      first = if @progress.corner == 8 { 0 } else { @progress.corner }
+      turn = (at - first).floor_mod(@crew.size)
+      statuses.push(if @crew.size < 3 { :waiting } else { :would_play(turn) })
+    } else if @plays.any(play => play.place == places[at]) {
+      statuses.push(:has_played)
+    } else if @whose_turn() == member {
+      statuses.push(:is_playing)
+    } else if @view(member) is not none {
+      statuses.push(:still_to_play)
+    } else if at <= Int(reader) {
+      statuses.push(:watching)
+    }
+  }
+
+  @tell(drummer, :roll_call(RollCall { reader, statuses, is_moving: @street is not none }))
 }
 
 fn Model.latest(self, clue: Clue, count: Int) -> List<Entry> {

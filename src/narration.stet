@@ -5,6 +5,7 @@ import ./phrase { Phrase, Stroke, max_strokes }
 import ./picture
 import ./place { Place, min_crew }
 import ./recap
+import ./roll_call_text
 import ./route { Progress, all_lanterns, corners, legs }
 import ./stretch { Outcome, Part, Play, View, drum_push, is_upright }
 import ./words { lanterns, steps }
@@ -25,6 +26,7 @@ pub fn text(notice: Notice, turn_length: Duration) -> Text {
     :turned(outcome, before, after, begins_book) => turned(outcome, before, after, begins_book)
     :book_summary(sections) => book_text.summary(sections)
     :book_page(topic, sections) => book_text.page(topic, sections)
+    :roll_call(roll) => roll_call_text.text(roll)
   }
 }
 

@@ -9,6 +9,7 @@ import random
 import ./book { Book, Echo, Section }
 import ./phrase { Phrase }
 import ./place { Place, max_crew, min_crew }
+import ./roll_call { RollCall }
 import ./route { Progress }
 import ./street { Topic }
 import ./stretch {
@@ -32,6 +33,7 @@ pub type Notice =
   | turned(outcome: Outcome, before: Progress, after: Progress, begins_book: Bool)
   | book_summary(List<Section>)
   | book_page(Topic, List<Section>)
+  | roll_call(RollCall)
 
 pub data Letter { to: DrummerId, notice: Notice }
 
@@ -201,6 +203,17 @@ pub fn Parade.read_book(self, drummer: DrummerId, topic: Topic?) -> List<Letter>
   [Letter { to: drummer, notice }]
 }
 
+// Shows a drummer who stands where and when they play, as far as they may know.
+pub fn Parade.call_roll(self, drummer: DrummerId) -> List<Letter> {
+  place = @place_of(drummer)
+  roll = match @stretch {
+    some(stretch) => roll_call.on_the_move(place, stretch.parts, stretch.plays.size)
+    none => roll_call.at_rest(place, @crew.size, @progress.on_setting_off().corner)
+  }
+
+  [Letter { to: drummer, notice: :roll_call(roll) }]
+}
+
 // `seed` decides the street and who is told about what, so it has to be new each time. A float
 // keeps no generator, since a generator's output can predict it, and each reveal publishes that
 // output.
@@ -234,7 +247,7 @@ pub fn Parade.go(edit self, seed: u64) -> List<Letter> fails Refusal {
 
   if @stretch is not none { fail Refusal.already_moving }
   if @crew.size < min_crew { fail Refusal.too_few }
-  if @progress.is_finished() { @progress = Progress {} }
+  @progress = @progress.on_setting_off()
 
   var rng = random.new(seed)
   dealt = stretch.deal(@crew.size, @progress.corner, edit rng)

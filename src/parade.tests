@@ -257,7 +257,7 @@ fn Parade.peek(self) -> Deal {
   Deal { street: outcome.street, topics: outcome.parts.map(part => part.topic) }
 }
 
-type Action = come_or_leave | go(seed: u64) | look | book(Topic?) | play(Phrase)
+type Action = come_or_leave | go(seed: u64) | look | book(Topic?) | crew | play(Phrase)
 
 // Takes one action on both floats, which have to refuse it alike or tell everyone the same.
 fn compare(edit parade: Parade, edit model: Model, drummer: DrummerId, action: Action) {
@@ -272,6 +272,7 @@ fn compare(edit parade: Parade, edit model: Model, drummer: DrummerId, action: A
     :go(seed) => parade.go(seed)
     :look => parade.look(drummer)
     :book(topic) => parade.read_book(drummer, topic)
+    :crew => parade.call_roll(drummer)
     :play(phrase) => parade.play(drummer, phrase)
   } catch e {
     refusal = e
@@ -284,6 +285,7 @@ fn compare(edit parade: Parade, edit model: Model, drummer: DrummerId, action: A
     :go(_) => model.go(() => parade.peek())
     :look => model.look(drummer)
     :book(topic) => model.read_book(drummer, topic)
+    :crew => model.call_roll(drummer)
     :play(phrase) => model.play(drummer, phrase)
   } catch e {
     expected_refusal = e
@@ -327,6 +329,7 @@ test "a float agrees with the model over many parades, as drummers come and go" 
     corner = model.progress.corner
     compare(edit parade, edit model, drummer, action)
     compare(edit parade, edit model, anyone, :book(Topic.all.get(step % 6)))
+    compare(edit parade, edit model, anyone, :crew)
     if corner == 7 and model.progress.corner == 8 { shrines += 1 }
   }
 

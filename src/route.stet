@@ -21,6 +21,11 @@ pub data Progress { corner: Size = 0, lanterns: Size = all_lanterns }  // `corne
 
 pub fn Progress.is_finished(self) -> Bool { @corner >= corners }
 
+// After the shrine, a float sets off on a new parade.
+pub fn Progress.on_setting_off(self) -> Progress {
+  if @is_finished() { Progress {} } else { self }
+}
+
 pub fn Progress.after_corner(self, lean: Int) -> Progress {
   // The float goes on, however bad the spill, and even with no lanterns left.
   claim result.corner == @corner + 1
