@@ -9,6 +9,7 @@ pub type Command =
   | go
   | play(Phrase)
   | look
+  | crew
   | book(Topic?)
   | unknown_topic
   | help
@@ -22,6 +23,7 @@ pub fn parse(line: Str) -> Command fails BadPhrase {
     ["join", ..] => :join(float_name(line.trim()["join".size..]))
     ["go"] => :go
     ["look"] => :look
+    ["crew"] => :crew
     ["book"] => :book(none)
     ["book", name] if topic_named(name) is some(topic) => :book(topic)
     ["book", ..] => :unknown_topic
@@ -48,6 +50,8 @@ expect parse("join the night herons of eel market 2") == :join("the night herons
 expect parse("join") == :join("")
 expect parse("GO") == :go
 expect parse("Look") == :look
+expect parse(" CREW ") == :crew
+expect parse("crew all") fails :unknown_syllable
 expect parse("book") == :book(none)
 expect parse(" BOOK\tTower ") == :book(Topic.tilt)
 expect parse("?") == :help

@@ -96,6 +96,8 @@ test "there is no chat: the crew hears nothing but a phrase in its turn" with sc
       "join left",
       "go",
       "look",
+      "crew",
+      "crew all",
       "book",
       "book slope",
       "book left",
@@ -448,6 +450,7 @@ table Stall    | typed: Str {
   silence      | ""
   blank_line   | "\n"
   look         | "look\n"
+  crew         | "crew\n"
   book         | "book\n"
   help         | "help\n"
   go           | "go\n"
@@ -851,6 +854,136 @@ test "whoever reads the book as the corner is turned sees no entry before its re
       rest = after else panic("everyone sees the reveal")
       expect before.count(empty_book) + rest.count("Our phrase book") == 2
     }
+  })
+}
+
+fn board(player: Str) {
+  _ = receive(player)
+  expect send(player, "join heron\n").starts_with("You are ")
+}
+
+// Returns what crew shows a player, once they've read all that came before it.
+fn crew_for(player: Str) -> Text {
+  _ = receive(player)
+  send(player, "crew\n")
+}
+
+test "crew follows a float from its first drummer to its second parade" with scenarios {
+  with_server(() => {
+    board("Crane")
+    expect crew_for("Crane") == "Crane (you)   front left\nFour places are free.\n"
+
+    for player in ["Carp", "Fox"] { board(player) }
+    catch_up(3)
+    expect send("Carp", "CREW\n") == """
+      Crane         front left   plays first
+      Carp (you)    front right  plays second
+      Fox           back left    plays third
+      Two places are free.
+
+      """
+    expect receive("Crane") == "" and receive("Fox") == ""
+
+    drum_first_stretch()
+    expect crew_for("Fox") == """
+      Crane         front left   plays third
+      Carp          front right  plays first
+      Fox (you)     back left    plays second
+      Two places are free.
+
+      """
+    expect send("Carp", "go\ndon\n").contains("Eel Market")
+    expect crew_for("Crane") == """
+      Crane (you)   front left   still to play
+      Carp          front right  has played
+      Fox           back left    playing now
+      Two places are free, unless someone else has joined during this stretch.
+
+      """
+
+    board("Hare")
+    expect crew_for("Hare") == """
+      Crane         front left   still to play
+      Carp          front right  has played
+      Fox           back left    playing now
+      Hare (you)    back right   watching
+      One place is free, unless someone else has joined during this stretch.
+
+      """
+    for player in ["Fox", "Crane"] { _ = send(player, "ka\n") }
+    for player in players[..4] {
+      expect crew_for(player).replace("{player} (you)", player.pad_end(player.size + 6)) == """
+        Crane         front left   plays third
+        Carp          front right  plays fourth
+        Fox           back left    plays first
+        Hare          back right   plays second
+        One place is free.
+
+        """
+    }
+
+    board("Turtle")
+    expect crew_for("Turtle") == """
+      Crane         front left   plays fourth
+      Carp          front right  plays fifth
+      Fox           back left    plays first
+      Hare          back right   plays second
+      Turtle (you)  middle left  plays third
+      The float is full.
+
+      """
+    _ = send("Carp", "quit\n")
+    expect crew_for("Turtle") == """
+      Crane         front left   plays third
+      Carp (you)    front right  plays fourth
+      Fox           back left    plays first
+      Hare          back right   plays second
+      One place is free.
+
+      """
+
+    _ = send("Hare", "quit\n")
+    rest: List<Str> = ["Crane", "Turtle", "Fox"]
+    for corner in 2..8 {
+      _ = send("Crane", "go\n")
+      for turn in 0..3 { _ = send(rest[(corner + turn) % 3], "ka\n") }
+    }
+
+    expect receive("Fox").contains("You reach the shrine")
+    expect crew_for("Crane") == """
+      Crane (you)   front left   plays first
+      Carp          front right  plays second
+      Fox           back left    plays third
+      Two places are free.
+
+      """
+    parade = send("Crane", "go\n")
+    expect ["(1 of 8)", "1. Crane", "2. Carp", "3. Fox"].all(text => parade.contains(text))
+  })
+}
+
+test "crew needs a float, and takes no other words" with scenarios {
+  with_server(() => {
+    gather(3)
+    _ = receive("passer-by")
+    expect send("passer-by", "crew\n") == how_to_join
+    for player in ["passer-by", "Carp"] {
+      expect send(player, "crew all\n")
+        == "A drum can only say don, doko and ka. Nobody heard that. Try help.\n"
+    }
+
+    expect players[..3].all(player => receive(player) == "")
+  })
+}
+
+test "typing crew doesn't make a turn longer" with scenarios {
+  with_turns_of(2, () => {
+    gather(3)
+    began = now_ms()
+    _ = send("Crane", "go\n")
+    while now_ms() - began < 1800 { expect send("Crane", "crew\n").contains("playing now") }
+    (_, ended) = listen_for("Carp", "Crane: KA ")
+    expect is_on_time(ended - began, 2000) and write_bytes("Crane", "", 1s).is_closed()
   })
 }
 

@@ -40,7 +40,7 @@ fn board(edit connection: Connection) -> Rider? {
     }
 
     match understand(edit connection, line) {
-      :join("") | :go | :play(_) | :look | :book(_) => connection.send(help.how_to_join)
+      :join("") | :go | :play(_) | :look | :crew | :book(_) => connection.send(help.how_to_join)
       :unknown_topic => connection.send(help.unknown_topic + help.how_to_join)
       :join(float) => {
         seat = shared_state.change(Shared, (town, tx) => town.join(edit tx, float)) catch e {
@@ -85,6 +85,7 @@ fn obey(typed: Command, seat: Seat) -> Text {
     }
     :play(phrase) => shared_state.change(Shared, (town, tx) => town.play(edit tx, seat, phrase))
     :look => shared_state.change(Shared, (town, tx) => town.look(edit tx, seat))
+    :crew => shared_state.change(Shared, (town, tx) => town.call_roll(edit tx, seat))
     :book(topic) => shared_state.change(Shared, (town, tx) => town.read_book(edit tx, seat, topic))
     :unknown_topic => return help.unknown_topic
     :join(_) => return "You're already on a float.\n"

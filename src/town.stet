@@ -85,6 +85,12 @@ pub fn Town.look(edit self, edit tx: Tx, seat: Seat) {
   @deliver(edit tx, letters)
 }
 
+pub fn Town.call_roll(edit self, edit tx: Tx, seat: Seat) {
+  if not @is_aboard(seat) { return }
+  letters = @floats.at(seat.float).call_roll(seat.drummer)
+  @deliver(edit tx, letters)
+}
+
 // Going by the outbox means that an entry never gets ahead of the reveal that it came from.
 pub fn Town.read_book(edit self, edit tx: Tx, seat: Seat, topic: Topic?) {
   if not @is_aboard(seat) { return }

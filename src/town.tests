@@ -58,7 +58,7 @@ test "a drummer who never reads is cut off" {
 
 type Name = heron | moon
 type Player = Int where 0 <= it < 8
-type Step = come_or_leave(Name) | go(seed: u64) | look | book(Topic?) | play(Phrase)
+type Step = come_or_leave(Name) | go(seed: u64) | look | crew | book(Topic?) | play(Phrase)
 
 // Parade's own claims and tests say what its letters should be. This follows them to the outboxes.
 test "an outbox has its drummer's letters, in order, and nobody else's" (
@@ -87,6 +87,10 @@ test "an outbox has its drummer's letters, in order, and nobody else's" (
         :look => {
           town.look(edit tx, seat)
           letters = parade.look(seat.drummer)
+        }
+        :crew => {
+          town.call_roll(edit tx, seat)
+          letters = parade.call_roll(seat.drummer)
         }
         :book(topic) => {
           town.read_book(edit tx, seat, topic)
@@ -167,6 +171,7 @@ test "a drummer who has run out of time can't act on their float, or on the next
   town.play(edit tx, seats[late], Phrase { strokes: [:don] })
   town.go(edit tx, seats[late], 2)
   town.look(edit tx, seats[late])
+  town.call_roll(edit tx, seats[late])
   town.read_book(edit tx, seats[late], none)
   outbox = town.take_outbox(seats[late].drummer)
   expect outbox.is_last and outbox.text.ends_with(help.out_of_time)
