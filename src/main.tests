@@ -976,6 +976,57 @@ test "crew needs a float, and takes no other words" with scenarios {
   })
 }
 
+test "nobody can signal through crew by coming, going or leaving mid-stretch" with scenarios {
+  with_server(() => {
+    gather(3)
+    _ = send("Crane", "go\ndon\n")
+    drummers = ["Carp", "Fox"].map(player => crew_for(player))
+    board("Hare")
+    watcher = crew_for("Hare")
+
+    board("spare")
+    expect crew_for("spare").ends_with("""
+      Hare          back right   watching
+      Turtle (you)  middle left  watching
+      The float is full.
+
+      """)
+    for leaver in ["spare", "Crane", "Hare"] {
+      expect ["Carp", "Fox"].map(player => crew_for(player)) == drummers
+      expect crew_for("Hare") == watcher
+      close(leaver)
+    }
+
+    close("Fox")
+    expect crew_for("Carp") == drummers[0]
+  })
+}
+
+test "crew shows an apprentice's ka as a drummer's" with scenarios {
+  with_server(() => {
+    gather(3)
+    _ = send("Crane", "go\n{each("ka", "quit")}\n")
+    expect crew_for("Fox").starts_with("""
+      Crane         front left   has played
+      Carp          front right  playing now
+      """)
+  })
+}
+
+test "whoever types crew as the float sets off is answered in step with the rest" with scenarios {
+  with_server(() => {
+    gather(3)
+    typed: List<Str> = ["crew\ncrew\n", "crew\ncrew\n", "crew\ngo\ncrew\n"]
+    replies = simulate(only: [], () => tasks.map_index(3, i => send(players[i], typed[i])))
+    for at, reply in replies {
+      (before, after) = (reply + receive(players[at])).cut_text("=== Ropemakers' Row")
+      rest = after else panic("everyone sees the float set off")
+      expect before.count("plays first") + rest.count("playing now") == 2
+      expect before.count("{players[at]} (you)") + rest.count("{players[at]} (you)") == 2
+    }
+  })
+}
+
 test "typing crew doesn't make a turn longer" with scenarios {
   with_turns_of(2, () => {
     gather(3)
