@@ -20,6 +20,7 @@ A turn lasts three minutes at most. `--turn-seconds N` sets another length, from
 | `join night heron` | Climb onto the float of that name. Friends type the same name, and so could a stranger who guesses it. |
 | `go` | Start the next stretch, once three or more are aboard. |
 | `don doko ka` | Drum a phrase of one to four syllables, in your turn. |
+| `crew` | See who stands where, when they play, and how many places are free. |
 | `book`, `book slope` | Read your float's phrase book, or all that it has on one topic. |
 | `look`, `help`, `quit` | See your clue and reminders again, read the rules, or leave. |
 
@@ -42,6 +43,20 @@ stretches, everyone gets a private clue and plays one phrase. The lean at the co
 A lean of up to 1 is upright. Each step beyond that costs one of your 40 lanterns, and the parade goes
 on. Then you all see what everybody knew. `don ka` and `ka don` weigh the same, but what they mean is
 up to you. And the last drummer can only push one way, so leave them something to push back.
+
+### Your crew
+
+Anyone aboard can type `crew` at any time, and nobody else knows. At rest, with three or more aboard, it
+gives the order that `go` would use:
+
+    Crane         front left   plays third
+    Carp (you)    front right  plays first
+    Fox           back left    plays second
+    Two places are free.
+
+While the float moves, it says who has played, who is playing now and who is still to play. A watcher also
+sees themselves, and any watcher in an earlier place. Nobody sees any more of who has come or gone until the
+corner, since that could be used as chat.
 
 ### The phrase book
 
@@ -139,8 +154,8 @@ Only tested:
 
 ## The code
 
-In src/, `phrase`, `place`, `street`, `stretch`, `route`, `book` and `parade` are the rules, and `fairness`,
-`secrecy` and `book_steers_nothing` have proofs about them. `narration`, `recap`, `book_text`, `picture`,
-`words` and `help` write the text.
+In src/, `phrase`, `place`, `street`, `stretch`, `route`, `book`, `roll_call` and `parade` are the rules, and
+`fairness`, `secrecy` and `book_steers_nothing` have proofs about them. `narration`, `recap`, `book_text`,
+`roll_call_text`, `picture`, `words` and `help` write the text.
 `town` holds all the floats, `turn_clock` times their turns, `talk` and `command` serve a connection, and
 `main` starts the server.

@@ -19,7 +19,8 @@ expect rules(3m).lines()[11..] == [
   "phrase's opening has been used for. That's only history, and may mislead.",
   "  book        shows the latest three phrases for each clue.",
   "  book TOPIC  shows up to six, for slope, turn, tower, wind or crowd.",
-  "Commands: join NAME, go, look (see your clue again), book, help, quit.",
+  "Type crew to see who stands where, when they play, and what room is left.",
+  "Commands: join NAME, go, look (see your clue again), crew, book, help, quit.",
 ]
 
 expect rules(599s).lines().all(line => line.size <= 80)
