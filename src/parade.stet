@@ -3,7 +3,7 @@
 // The float rests before each stretch, until a drummer says go. Each change returns the letters
 // that tell the crew about it. A Notice holds no text, so nothing that's typed can reach the
 // others.
-part secrecy, book_steers_nothing
+part secrecy, book_steers_nothing, go_follows_the_roll
 
 import random
 import ./book { Book, Echo, Section }
@@ -205,6 +205,11 @@ pub fn Parade.read_book(self, drummer: DrummerId, topic: Topic?) -> List<Letter>
 
 // Shows a drummer who stands where and when they play, as far as they may know.
 pub fn Parade.call_roll(self, drummer: DrummerId) -> List<Letter> {
+  claim result.size == 1 and result[0].to == drummer
+  claim result[0].notice is :roll_call(roll)
+    and @crew.get(Int(roll.reader)) == drummer
+    and @is_true_roll(roll)
+
   place = @place_of(drummer)
   roll = match @stretch {
     some(stretch) => roll_call.on_the_move(place, stretch.parts, stretch.plays.size)
@@ -507,6 +512,23 @@ spec fn Parade.is_account(self, place: Place, letters: [Letter]) -> Bool {
       and letters[0].notice == :seated(place)
       and letters[1].notice == :resting(@crew.size, @progress)
   }
+}
+
+// At rest, a roll has the whole crew. On a moving float, it has every drummer, and the watchers up
+// to its reader.
+spec fn Parade.is_true_roll(self, roll: RollCall) -> Bool {
+  stretch = @stretch else return not roll.is_moving and roll.statuses.size == @crew.size
+  roll.is_moving
+    and roll.statuses.size == max(stretch.parts.size, Int(roll.reader) + 1)
+    and (every status in roll.statuses[stretch.parts.size..] { status is :watching })
+    and every turn, part in stretch.parts {
+      match roll.statuses[Int(part.place)] {
+        :has_played => turn < stretch.plays.size
+        :is_playing => turn == stretch.plays.size
+        :still_to_play => turn > stretch.plays.size
+        else => false
+      }
+    }
 }
 
 // One letter for each of the crew, in the order of their places.

@@ -68,6 +68,42 @@ pub fn read_book_keeps_secrets(
   proof_only(read_alike(here, there, viewer))
 }
 
+pub fn call_roll_keeps_secrets(
+  a: Parade,
+  b: Parade,
+  viewer: DrummerId,
+  actor: DrummerId,
+) -> ProofOnly<Bool> fails nothing {
+  proved require look_alike(a, b, viewer)
+  claim result
+
+  here = Reply.sent(a.call_roll(actor))
+  there = Reply.sent(b.call_roll(actor))
+  proof_only(read_alike(here, there, viewer))
+}
+
+// Nobody can signal through a moving float's roll call by climbing up, or by climbing down.
+pub fn call_roll_hides_a_join(edit parade: Parade, viewer: DrummerId, actor: DrummerId) -> Bool
+    fails nothing {
+  proved require parade.stretch is not none
+  claim result
+
+  before = parade.call_roll(viewer)
+  _ = parade.join(actor) catch _ { [] }
+  parade.call_roll(viewer) == before
+}
+
+// The exception is a watcher who moves up a place, and is told so anyway.
+pub fn call_roll_hides_a_leave(edit parade: Parade, viewer: DrummerId, actor: DrummerId) -> Bool
+    fails nothing {
+  proved require parade.stretch is not none
+  claim result
+
+  before = parade.call_roll(viewer)
+  letters = parade.leave(actor)
+  parade.call_roll(viewer) == before or letters.any(letter => letter.to == viewer)
+}
+
 pub fn join_keeps_secrets(
   edit a: Parade,
   edit b: Parade,
