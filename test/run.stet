@@ -44,6 +44,12 @@ fn parade(edit connection: Connection, float: Str) -> Text {
     if line.starts_with("You are Crane") { is_leader = true }
     if is_leader and line.starts_with("> 5 aboard") { connection.send("go\n") }
     if line.starts_with("> Your turn") or line.starts_with("> You're last") {
+      connection.send("crew\n")
+    }
+
+    // A drummer only plays once crew agrees that it's their turn.
+    if line.contains("(you)") {
+      if not line.ends_with("playing now") { panic("crew disagrees with the prompt") }
       connection.send("don ka\n")
     }
 
