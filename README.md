@@ -114,6 +114,11 @@ Proved, for every street, phrase and order of moves:
 - **The book keeps secrets, and steers nothing.** What's said above of secret clues and unseen leavers
   covers the book and both reminders. Two floats that differ only in their books, given the same moves and
   seeds, have the same streets, phrases, turns and lanterns.
+- **`crew` is true.** It sends one letter, to its reader, and changes nothing on the float. At rest, it has
+  the whole crew, and gives an order just when `go` would start, and the very order that `go` uses. On a
+  moving float, it says rightly which drummers have played, are playing and are still to play.
+- **`crew` carries no signal.** On a moving float, it depends on no clue, and is the same after anyone else
+  joins or leaves, except for a watcher who is told that they've moved up a place.
 - **Each deal is seeded** with 64 fresh bits from the system's random source.
 - **Nobody can manage alone.** Whatever your clue, any one choice of the whole crew's phrases spills on
   some street that fits it. The crew also spills on some street if nobody listens to anybody.
@@ -140,6 +145,7 @@ Only tested:
 - The book's order, and that its summary leaves no clue out. That a phrase's reminder is there when it
   should be, has the longest opening and every clue for it, and puts the most first. The model checks these.
 - That the book and the reminders fit 80 columns, and a full summary 24 lines.
+- That `crew` words the free places rightly, fits seven lines of 80 columns, and makes no turn longer.
 - That the town has an apprentice play as soon as it's a leaver's turn.
 - The turn clock: that a turn ends on time whatever anyone does, that its drummer is warned, told why and
   disconnected, and that a phrase at the last moment is never played along with the apprentice's.
@@ -155,7 +161,7 @@ Only tested:
 ## The code
 
 In src/, `phrase`, `place`, `street`, `stretch`, `route`, `book`, `roll_call` and `parade` are the rules, and
-`fairness`, `secrecy` and `book_steers_nothing` have proofs about them. `narration`, `recap`, `book_text`,
-`roll_call_text`, `picture`, `words` and `help` write the text.
+`fairness`, `secrecy`, `book_steers_nothing` and `go_follows_the_roll` have proofs about them. `narration`,
+`recap`, `book_text`, `roll_call_text`, `picture`, `words` and `help` write the text.
 `town` holds all the floats, `turn_clock` times their turns, `talk` and `command` serve a connection, and
 `main` starts the server.
