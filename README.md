@@ -25,7 +25,7 @@ A turn lasts three minutes at most. `--turn-seconds N` sets another length, from
 | `look`, `help`, `quit` | See your clue and reminders again, read the rules, or leave. |
 
 A stretch that has begun always reaches its corner. If you leave before you've played, or run out of time
-and are disconnected, an apprentice plays one `ka` for you. Your crew only finds out at the corner.
+and are disconnected, an apprentice plays one `ka` for you. Your crew isn't told until the corner.
 
 There's no vote to remove anyone. A crew with an unwelcome stranger picks another name.
 
@@ -85,9 +85,9 @@ That's history, and may mislead. This time, Carp may be trying to say uphill.
 
 ## How sure it is
 
-A float answers each move with *letters*: facts, such as a clue or a phrase, each addressed to one
-drummer. The proofs reach as far as those letters. Putting them into words and onto the right connection
-is only tested.
+A *move* is anything that a player does on a float, such as joining, drumming or looking. The float answers
+with *letters*: facts, such as a clue or a phrase, each addressed to one player. The proofs reach as far as
+those letters. Putting them into words and onto the right connection is only tested.
 
 Proved, for every street, phrase and order of moves:
 - **The lean** in a corner's letters is exactly the sum above, and every phrase weighs at least 1.
@@ -95,9 +95,9 @@ Proved, for every street, phrase and order of moves:
   that nobody is told about. A phrase is taken if it's its drummer's turn, and otherwise changes nothing.
 - **Clues are true.** `go` sends each drummer their own, and `look` repeats it with every phrase so far.
   The whole crew is sent each phrase, and then the same reveal of the real street.
-- **Clues are secret.** Until the last phrase, a drummer's letters and refusals are the same whatever
-  the other clues are, whoever joins, leaves, looks or plays. A watcher's depend on no clue. This takes
-  who is told about what as given, and says nothing about timing.
+- **Clues are secret.** Until the last phrase, no letter or refusal that you get depends on anyone else's
+  clue, whatever moves are made. Everyone does see who has which topic, and it's only tested that this
+  says nothing about the street.
 - **Watchers are silent.** A moving float's drummers are sent nothing when someone joins, or when a
   watcher leaves.
 - **Leaving dodges nothing.** A moving float keeps its street and every phrase until its corner, which is
@@ -108,17 +108,17 @@ Proved, for every street, phrase and order of moves:
 - **The book is true.** It starts empty, and only changes at a corner, in the move that sends the reveal.
   It gains just the phrases that drummers played, apart from the last, each with their place, under their
   real clue and with how the corner went. Each clue keeps its latest six.
-- **The book is quoted faithfully.** `book` sends one letter, to its reader, and changes nothing. A topic's
-  page has all of its entries. What the summary shows for a clue, and the reminder with that clue, are its
-  latest three, and the last to play has no such reminder. Each count in a phrase's reminder is right.
-- **The book keeps secrets, and steers nothing.** What's said above of secret clues and unseen leavers
-  covers the book and both reminders. Two floats that differ only in their books, given the same moves and
-  seeds, have the same streets, phrases, turns and lanterns.
-- **`crew` is true.** It sends one letter, to its reader, and changes nothing on the float. At rest, it has
-  the whole crew, and gives an order just when `go` would start, and the very order that `go` uses. On a
-  moving float, it says rightly which drummers have played, are playing and are still to play.
-- **`crew` carries no signal.** On a moving float, it depends on no clue, and is the same after anyone else
-  joins or leaves, except for a watcher who is told that they've moved up a place.
+- **The book is quoted faithfully.** `book` answers only its reader, and changes nothing. `book TOPIC` has
+  all of that topic's entries. Any clue that plain `book` shows has its latest three phrases. So does the
+  reminder with your clue, unless you're last to play. Each count in a phrase's reminder is right.
+- **The book keeps secrets, and steers nothing.** Until the last phrase, neither the book nor a reminder
+  depends on anyone else's clue, or on who has left. What's in the book never changes a street, a phrase, a
+  turn or a lantern.
+- **`crew` is right about who plays when.** It answers only its reader, and changes nothing. At rest, it
+  lists everyone, and with three or more it gives the order that `go` uses. On a moving float, it says which
+  drummers have played, are playing and are still to play, counting a leaver's apprentice as the leaver.
+- **`crew` carries no signal to a drummer.** On a moving float, it depends on no clue, and a drummer's
+  answer doesn't show who has joined or left. A watcher's also shows the watchers in earlier places.
 - **Each deal is seeded** with 64 fresh bits from the system's random source.
 - **Nobody can manage alone.** Whatever your clue, any one choice of the whole crew's phrases spills on
   some street that fits it. The crew also spills on some street if nobody listens to anybody.
@@ -126,8 +126,13 @@ Proved, for every street, phrase and order of moves:
   everyone who hasn't left, whatever the lean. Nothing else changes a float's lanterns, until `go` starts
   a new parade after the shrine. Three drummers can always start a resting float.
 
-These are about moves that finish. That none of them panics is only tested, and a panic would drop that
-move and its player's connection. One as a turn runs out would leave that turn without a clock.
+The proofs leave three gaps:
+- **Timing.** They cover what a letter says, and not when it comes. A drummer can signal by pausing, and a
+  crew may guess that someone has left, since an apprentice plays at once.
+- **Spare connections.** They take each connection as a player. Someone who joins a moving float can tell
+  from their place how many are watching, so two drummers with spare connections could signal that way.
+- **Crashes.** It's only tested that no move crashes. One that did would be undone, and its player
+  disconnected. A crash just as a turn ran out would leave that turn with no time limit.
 
 Tested on all 171,180 possible deals: every street can be survived by a crew who all play. One drum
 language does it, with each drummer using only their own clue and what they've heard. It's in
@@ -145,7 +150,8 @@ Only tested:
 - The book's order, and that its summary leaves no clue out. That a phrase's reminder is there when it
   should be, has the longest opening and every clue for it, and puts the most first. The model checks these.
 - That the book and the reminders fit 80 columns, and a full summary 24 lines.
-- That `crew` words the free places rightly, fits seven lines of 80 columns, and makes no turn longer.
+- That `crew` fits seven lines of 80 columns, makes no turn longer, and counts the free places. On a moving
+  float, that count includes the place of any watcher whom you aren't shown.
 - That the town has an apprentice play as soon as it's a leaver's turn.
 - The turn clock: that a turn ends on time whatever anyone does, that its drummer is warned, told why and
   disconnected, and that a phrase at the last moment is never played along with the apprentice's.
@@ -153,7 +159,7 @@ Only tested:
 - That the town keeps each float, its lanterns and its book while anyone is aboard, that a move goes to
   its player's own float, and that each letter reaches its own player and nobody else.
 - That the text and the picture say what the letters do. Every clue is checked word for word.
-- That nothing typed can be used as chat. A letter can't hold text, and tests check that a refused line
+- That no typed text reaches another player. A letter can't hold text, and tests check that a refused line
   reaches nobody.
 - Reading commands and names, races, long lines, and silent or slow clients. test/run.stet plays 40 full crews at
   once on the built server.
