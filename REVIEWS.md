@@ -49,6 +49,8 @@ above doesn't mention:
 - A phrase typed a byte at a time, sent twice, or cut off by a disconnection. Commands sent along with `quit`,
   the game's output fed back to it, and names with invisible characters or 125 accents.
 - Freezing the server for longer than a turn, a port that's in use, a restart on the same port, and IPv6.
+- The real three-minute turn, and the real hour without typing: before joining, while hearing the crew, and
+  partway through a short or overlong line. Each ended on the second, and its player was told why.
 
 ### For the owner to decide
 I saw each of these too. None breaks a written rule, but each could trouble a player. The worst comes first.
