@@ -747,6 +747,58 @@ test "a drummer who takes no output for a minute loses their place" with scenari
   })
 }
 
+// A stranger connects, joins and quits. Returns all that they were sent.
+fn visit(stranger: Str = "stranger", float: Str = "heron") -> Text {
+  reply = write_bytes_until(stranger, "join {float}\nquit\n", 1s, reply => reply.is_closed())
+  close(stranger)
+  reply.bytes().utf8_lossy()
+}
+
+const busy: Text = "That float is busy. Try again in a few seconds.\n"
+
+test "a stranger who joins and quits as fast as they can doesn't throw the crew off"
+    with scenarios {
+  with_server(() => {
+    gather(3)
+    drum_first_stretch()
+    before = players[..3].map(player => send(player, "look\nbook\n"))
+    wait(6s)
+
+    replies = tasks.map_index(1000, i => {
+      _ = tasks.sleep(3ms * i)
+      visit("stranger-{i}")
+    })
+
+    expect visit(float: "moon").contains("You are Crane")
+    seen = players[..3].map(player => receive(player))
+    expect seen.count(text => text.contains("too far behind")) == 0
+    expect replies.count(reply => reply.contains("You are Hare")) == 20
+    expect replies.count(reply => reply.ends_with(how_to_join + busy)) == 980
+    one_visit = """
+      Hare climbs up to the back right.
+      > 4 aboard. Anyone can type go to start down Eel Market.
+      Hare has climbed down.
+      > 3 aboard. Anyone can type go to start down Eel Market.
+
+      """
+    expect seen.all(text => text == one_visit.repeat(20))
+    expect players[..3].map(player => send(player, "look\nbook\n")) == before
+  })
+}
+
+test "visitors don't throw off a drummer who is reading, but is partway through a long line"
+    with scenarios {
+  with_server(() => {
+    gather(1)
+    _ = send("Crane", "x".repeat(300))
+    for _ in 0..25 {
+      wait(5s)
+      for _ in 0..20 { _ = visit() }
+      expect not receive("Crane").contains("too far behind")
+    }
+  })
+}
+
 // With `only: []` there are no faults, and just the order of the server's tasks changes.
 test "six who join at once fill five different places" with scenarios {
   with_server(() => {
