@@ -799,6 +799,20 @@ test "visitors don't throw off a drummer who is reading, but is partway through 
   })
 }
 
+test "whatever a drummer has typed, or is partway through, their output isn't held back" (
+  stalls: [Stall; 4],
+) with scenarios {
+  with_server(() => {
+    gather(2)
+    for kind in stalls {
+      stall(kind, "Crane", "Carp")
+      catch_up(2)
+      _ = visit()
+      expect receive("Crane").contains("Fox has climbed down.")
+    }
+  })
+}
+
 // With `only: []` there are no faults, and just the order of the server's tasks changes.
 test "six who join at once fill five different places" with scenarios {
   with_server(() => {

@@ -56,6 +56,49 @@ test "a drummer who never reads is cut off" {
   expect 63 << 10 < outbox.text.size < 65 << 10
 }
 
+type Stranger = Int where 0 <= it < 4
+type Pause = Int where 0 <= it <= 300  // In milliseconds.
+type Regulars = Int where 1 <= it <= 4
+
+// Each stranger in `pattern` joins, or leaves if they're aboard. It repeats for long enough to fill
+// an outbox.
+test "however others come and go, a drummer who reads 1 KB a second is never cut off" (
+  regulars: Regulars,
+  corners: Player,
+  pattern: [(Stranger, Pause); 5],
+) {
+  var town = empty_town(), tx = Tx.for_test(), strangers = Map<Stranger, Seat>()
+  crew = List.filled_by(4, _ => town.join(edit tx, "heron"))
+  for corner in 0..corners {
+    town.go(edit tx, crew[0], 1)
+    for turn in 0..4 { town.play(edit tx, crew[(corner + turn) % 4], parse("ka")) }
+  }
+
+  for seat in crew[regulars..] { town.leave(edit tx, seat) }
+  _ = town.take_outbox(crew[0].drummer)
+
+  var reading_until = Clock.monotonic()
+  for step in 0..1000 {
+    (stranger, pause) = pattern[step % 5]
+    _ = tasks.sleep(Duration.from_ms(pause))
+    if strangers.swap_remove(stranger) is some(seat) {
+      town.leave(edit tx, seat)
+    } else {
+      strangers.put(stranger, town.join(edit tx, "heron")) catch _ {}
+    }
+
+    // As on a connection, the next outbox is only taken once the last has been read. A backlog that
+    // stays this small can't be growing toward the 64 KB.
+    if Clock.monotonic() >= reading_until {
+      outbox = town.take_outbox(crew[0].drummer)
+      expect outbox.text.size < 16 << 10
+      reading_until = Clock.monotonic() + Duration.from_ms(outbox.text.size)
+    }
+
+    expect not town.outboxes.at(crew[0].drummer).is_last
+  }
+}
+
 type Name = heron | moon
 type Player = Int where 0 <= it < 8
 type Step = come_or_leave(Name) | go(seed: u64) | look | crew | book(Topic?) | play(Phrase)
