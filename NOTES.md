@@ -57,7 +57,7 @@ a watcher in a later place, whose own name already gives them away.
   phrase that arrives just then is played, or else the apprentice's is. A resting float has no clock.
 - A player is also disconnected after an hour without typing, once 64 KB of their crew's output is
   waiting for them, or if their connection takes none of it for a minute.
-- Output may wait for the end of an overlong line, but being disconnected doesn't.
+- Output never waits for the end of a line that a player is sending, however long it is.
 - At each corner, each phrase goes into the float's book under its drummer's clue, with their place in
   that stretch and how the corner went. A leaver's own phrase goes in. An apprentice's doesn't, and nor
   does the last of the stretch. Each clue keeps its latest six, repeats included.

@@ -58,13 +58,26 @@ fn board(edit connection: Connection) -> Rider? {
 }
 
 fn ride(edit connection: Connection, seat: Seat) {
+  var is_in_long_line = false
   loop {
     outbox = shared_state.change(Shared, (town, _) => town.take_outbox(seat.drummer))
     connection.send(outbox.text)
     if outbox.is_last { return }
 
     connection.mark_idle()
-    line = read_line_or_wake(edit connection, seat) else continue
+    arrived = read_line_or_wake(edit connection, seat) catch :too_long {
+      connection.skip(connection.buffered().find_or_end('\n'))
+      is_in_long_line = true
+      continue
+    }
+
+    line = arrived else continue
+    if is_in_long_line {
+      connection.send(help.too_long)
+      is_in_long_line = false
+      continue
+    }
+
     typed = understand(edit connection, line)
     if typed is :quit { return }
     connection.send(obey(typed, seat) catch e { help.refused(e) })
@@ -100,38 +113,13 @@ fn rules() -> Text {
   help.rules(shared_state.read(Shared, town => town.turn_length()))
 }
 
-// Returns none if there's output to send first, or if the line was too long.
+// Returns none if there's output to send first.
 fn read_line_or_wake(edit connection: Connection, seat: Seat) -> List<u8>? {
   connection.read_line_or(
     max_line_size,
     town.output_added_for(seat.drummer),
     () => shared_state.read(Shared, town => town.has_output(seat.drummer)),
-  ) catch :too_long {
-    if skip_line_unless_cut_off(edit connection, seat) { connection.send(help.too_long) }
-    none
-  }
-}
-
-// Returns false if the player is to be disconnected before their line has ended.
-fn skip_line_unless_cut_off(edit connection: Connection, seat: Seat) -> Bool {
-  while not is_cut_off(seat) {
-    connection.skip(connection.buffered().find_or_end('\n'))
-    rest = connection.read_line_or(
-      max_line_size,
-      town.output_added_for(seat.drummer),
-      () => is_cut_off(seat),
-    ) catch :too_long {
-      none
-    }
-
-    if rest is not none { return true }
-  }
-
-  false
-}
-
-fn is_cut_off(seat: Seat) -> Bool {
-  shared_state.read(Shared, town => town.is_cut_off(seat.drummer))
+  )
 }
 
 // People make typos, so a bad line is explained, and the connection stays open.

@@ -157,8 +157,6 @@ pub fn Town.has_output(self, drummer: DrummerId) -> Bool {
   not @outboxes.at(drummer).text.is_empty()
 }
 
-pub fn Town.is_cut_off(self, drummer: DrummerId) -> Bool { @outboxes.at(drummer).is_last }
-
 pub fn Town.take_outbox(edit self, drummer: DrummerId) -> Outbox {
   replace(edit @outboxes.at_to_edit(drummer), Outbox {})
 }
