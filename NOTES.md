@@ -27,6 +27,8 @@ a watcher in a later place, whose own name already gives them away.
 12. `crew` changes nothing. Nobody else knows that I typed it, and no turn gets longer.
 13. The order that `crew` gives at rest is the one that `go` then uses, unless someone comes or goes
     first.
+14. While I'm aboard and keep reading, nobody else's coming and going can get me disconnected.
+15. A refused join changes nothing, and never shows whether a drummer has left mid-stretch.
 
 ## Other rules that a player would notice
 - The float only tips left and right. Every place around the top is on one of those sides.
@@ -43,6 +45,8 @@ a watcher in a later place, whose own name already gives them away.
   sender knows.
 - Someone who joins a moving float watches, and drums from the next stretch. The crew is only told of
   them once it rests, and never if they've left by then. A sixth is turned away.
+- A float takes at most 20 joins in any five seconds. Anyone beyond that is told that it's busy, or that it's
+  full if it is, and stays connected. A refused join doesn't count, and a forgotten float's count goes with it.
 - When a drummer leaves mid-stretch, a phrase that they've played stands. If they haven't played, an
   apprentice plays one `ka` from their place as soon as it's their turn. Nobody is told until the corner.
   Their place stays taken, and counts toward the five, and nobody else is given its clue.

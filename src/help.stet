@@ -63,6 +63,7 @@ pub fn bad_phrase(problem: BadPhrase) -> Text {
 
 pub table refused(refusal: Refusal) -> Str {
   :float_is_full  => "That float already has five drummers. Try another name.\n"
+  :float_is_busy  => "That float is busy. Try again in a few seconds.\n"
   :too_few        => "The haulers won't pull until there are three drummers.\n"
   :already_moving => "The float is already moving.\n"
   :not_moving     => "The float is resting, and so are the drums. Type go to start.\n"

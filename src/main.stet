@@ -4,7 +4,6 @@
 
 import cli
 import net
-import tasks
 import server/listener
 import ./talk
 import ./town { Shared }
@@ -17,18 +16,22 @@ data Options is cli.Cli {
 }
 
 // The exit code is 2 for a bad option, and 1 for any other failure.
-fn main() {
+fn main() -> u8 { serve(talk.options) }
+
+fn serve(listener_options: listener.Options) -> u8 {
   Options { listen: address, turn_seconds } = cli.read<Options>("float")
   with Shared = town.new(Duration.from_seconds(turn_seconds)) {
     has_listened = listener.serve(
       address.host,
       address.port,
-      talk.options,
+      listener_options,
       port => Console.line("listening on {address.line_with_port(port)}"),
       connection => talk.handle_connection(edit connection),
       talk.send_goodbye,
       background: town.keep_time,
     )
-    if not has_listened { tasks.quit(1) }
+    if not has_listened { return 1 }
   }
+
+  0
 }

@@ -16,6 +16,10 @@ fn with_turns_of(seconds: Int, scenario: fn()) {
   )
 }
 
+fn with_listener(options: listener.Options, scenario: fn()) {
+  scenarios.run(() => serve(options), settings: ["--listen", "127.0.0.1:8090"], scenario)
+}
+
 // Sends text on the named connection, which stays open, and returns what arrives within a second.
 fn send(connection: Str, text: Str) -> Text {
   write_bytes(connection, text, 1s).bytes().utf8_lossy()
@@ -714,23 +718,26 @@ test "quit closes the connection and frees the place" with scenarios {
   })
 }
 
-// Each visit sends the crew about 180 bytes, and takes a tenth of a second. Fox reads none of it,
+// Each visit sends the crew about 180 bytes, and a float takes four a second. Fox reads none of it,
 // and the network holds 64 KB.
 fn visit_while_fox_ignores_it(dozens: Int) {
   for _ in 0..dozens {
-    for _ in 0..12 {
-      expect send("Hare", "join heron\n").contains("You are Hare")
-      close("Hare")
+    began = now_ms()
+    for visits in 0..12 {
+      wait(Duration.from_ms(max(began + 250 * visits - now_ms(), 0)))
+      expect visit().contains("You are Hare")
     }
 
     for player in ["Crane", "Carp"] { expect receive(player).count("Hare has climbed down") == 12 }
   }
 }
 
+// Visits take a minute and a half to fill an outbox, so the next test's rule would act first.
 test "a drummer who falls 64 KB behind holds nobody up, and is told why they're cut off"
     with scenarios {
-  with_server(() => {
+  with_listener(listener.Options { ..talk.options, write_timeout: 2m }, () => {
     gather(3)
+    wait(5s)
     visit_while_fox_ignores_it(62)
     last = write_bytes("Fox", "", 1s)
     expect last.bytes().ends_with("You fell too far behind the parade.\n") and last.is_closed()
@@ -741,6 +748,7 @@ test "a drummer who falls 64 KB behind holds nobody up, and is told why they're 
 test "a drummer who takes no output for a minute loses their place" with scenarios {
   with_server(() => {
     gather(3)
+    wait(5s)
     visit_while_fox_ignores_it(35)
     wait(1m)
     expect receive("Crane").starts_with("Fox has climbed down.\n")
@@ -783,6 +791,23 @@ test "a stranger who joins and quits as fast as they can doesn't throw the crew 
       """
     expect seen.all(text => text == one_visit.repeat(20))
     expect players[..3].map(player => send(player, "look\nbook\n")) == before
+  })
+}
+
+test "a busy float takes a join again five seconds after its first, however often it's asked"
+    with scenarios {
+  with_server(() => {
+    for player in players[..2] { _ = receive(player) }
+    began = now_ms()
+    _ = send("Crane", "join heron\n")
+    for _ in 0..19 { expect visit().contains("You are Carp") }
+    _ = receive("Crane")
+
+    var reply = busy
+    while reply == busy { reply = send("Carp", "join heron\n") }
+    expect reply.starts_with("You are Carp") and 5000 <= now_ms() - began < 5300
+    expect receive("Crane")
+      == "Carp climbs up to the front right.\nWaiting for 1 more to join this float.\n"
   })
 }
 

@@ -37,7 +37,13 @@ pub type Notice =
 
 pub data Letter { to: DrummerId, notice: Notice }
 
-pub type Refusal = float_is_full | too_few | already_moving | not_moving | out_of_turn
+pub type Refusal =
+  | float_is_full
+  | float_is_busy
+  | too_few
+  | already_moving
+  | not_moving
+  | out_of_turn
 
 // A drummer's position in `crew` is their Place. `stretch` is none while the float rests. One who
 // leaves mid-stretch stays in `crew`, and is still addressed, until the corner.

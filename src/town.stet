@@ -2,9 +2,11 @@
 import shared_state { SharedState, Table, Tx, Visitor }
 import tasks
 import ./help
+import ./join_limit { JoinLimit }
 import ./narration
-import ./parade { DrummerId, Letter, Parade }
+import ./parade { DrummerId, Letter, Parade, Refusal }
 import ./phrase { Phrase }
+import ./place { max_crew }
 import ./street { Topic }
 import ./turn_clock { TurnClock }
 
@@ -21,6 +23,7 @@ pub shared port Shared = SharedState<Town>
 // A float lasts only while someone is on it, so the limit on connections bounds every table.
 pub type Town {
   floats: Table<Text, Parade> = Table(),
+  join_limits: Table<Text, JoinLimit> = Table(),
   outboxes: Table<DrummerId, Outbox> = Table(),
   clock: TurnClock,
   next_id: Int = 0,
@@ -28,6 +31,7 @@ pub type Town {
 
 fn Town.visit_tables(edit self, edit visitor: Visitor) {
   @floats.visit(edit visitor)
+  @join_limits.visit(edit visitor)
   @outboxes.visit(edit visitor)
   @clock.visit_tables(edit visitor)
 }
@@ -39,8 +43,15 @@ pub fn new(turn_length: Duration) -> SharedState<Town> {
 pub fn Town.turn_length(self) -> Duration { @clock.turn_length }
 
 pub fn Town.join(edit self, edit tx: Tx, float: Str) -> Seat {
+  edit parade = @floats.get_or_insert(float, Parade.new())
+  edit limit = @join_limits.get_or_insert(float, JoinLimit.new())
+
+  // A full float gives its own refusal, and that join mustn't count.
+  has_room = parade.crew.size < max_crew
+  if has_room and not limit.admit(Clock.monotonic()) { fail Refusal.float_is_busy }
+
   drummer = DrummerId(@next_id)
-  letters = @floats.get_or_insert(float, Parade.new()).join(drummer)
+  letters = parade.join(drummer)
   @next_id += 1
   @outboxes.put(drummer, Outbox {})
   @deliver(edit tx, letters)
@@ -133,7 +144,10 @@ fn Town.follow_move(edit self, edit tx: Tx, float: Str, letters: [Letter]) {
   @deliver(edit tx, letters)
   while @floats.at_to_edit(float).stand_in() is some(more) { @deliver(edit tx, more) }
   @clock.follow(float, @floats.at(float).whose_turn(), Clock.monotonic())
-  if @floats.at(float).crew.is_empty() { @floats.remove(float) }
+  if @floats.at(float).crew.is_empty() {
+    @floats.remove(float)
+    @join_limits.remove(float)
+  }
 }
 
 fn Town.deliver(edit self, edit tx: Tx, letters: [Letter]) {

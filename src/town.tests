@@ -28,7 +28,7 @@ test "a float goes when its last drummer does, and leaving twice does no harm" {
   expect town.floats.at("heron").crew == [second.drummer]
 
   town.leave(edit tx, second)
-  expect town.floats.is_empty() and town.outboxes.is_empty()
+  expect town.floats.is_empty() and town.outboxes.is_empty() and town.join_limits.is_empty()
 }
 
 test "a moving float is forgotten as soon as everyone has left it, in any order" {
@@ -41,7 +41,7 @@ test "a moving float is forgotten as soon as everyone has left it, in any order"
     town.leave(edit tx, seats.remove(each(0..seats.size)))
   }
 
-  expect town.floats.is_empty() and town.outboxes.is_empty()
+  expect town.floats.is_empty() and town.outboxes.is_empty() and town.join_limits.is_empty()
   _ = tasks.sleep(3m)
   expect not town.ring_alarm(edit tx)
 }
@@ -109,14 +109,15 @@ test "an outbox has its drummer's letters, in order, and nobody else's" (
 ) {
   var town = empty_town(), tx = Tx.for_test()
   var parades = Map<Text, Parade>(), seats = Map<Player, Seat>(), owed = Map<DrummerId, Text>()
-  var opening = List<(Player, Step)>()
+  var joins = Map<Text, Int>(), opening = List<(Player, Step)>()
   for player in 0..6 { opening.push((player, :come_or_leave(Name.all[player % 2]))) }
   opening += [(0, :go(1)), (1, :go(2)), (0, :play(Phrase { strokes: [:don] }))]
 
   for (player, step) in opening + steps {
     var letters = List<Letter>()
     if seats.get(player) is some(seat) {
-      edit parade = parades.get_or_insert(seat.float, Parade.new())
+      float = copy seat.float
+      edit parade = parades.get_or_insert(float, Parade.new())
       match step {
         :come_or_leave(_) => {
           town.leave(edit tx, seat)
@@ -146,12 +147,18 @@ test "an outbox has its drummer's letters, in order, and nobody else's" (
       }
 
       while parade.stand_in() is some(more) { letters += more }
-      if parade.crew.is_empty() { parade = Parade.new() }
+      if parade.crew.is_empty() {
+        parade = Parade.new()
+        joins.swap_remove(float)
+      }
     } else if step is :come_or_leave(name) {
       edit parade = parades.get_or_insert(name.name, Parade.new())
       if parade.crew.size == 5 {
         expect town.join(edit tx, name.name) fails :float_is_full
+      } else if joins.get(name.name) == 20 {  // No time passes in this test.
+        expect town.join(edit tx, name.name) fails :float_is_busy
       } else {
+        joins.increment(name.name)
         seat = town.join(edit tx, name.name)
         letters = parade.join(seat.drummer)
         seats[player] = seat
@@ -172,6 +179,48 @@ test "an outbox has its drummer's letters, in order, and nobody else's" (
         == Outbox { text: owed.swap_remove(seat.drummer) else "" }
     }
   }
+}
+
+// The model keeps the time of every join that each float has taken.
+test "a float with room takes a join unless it took 20 in the last five seconds" {
+  var town = empty_town(), tx = Tx.for_test(), rng = random.new(each(0..4))
+  var seats = List<Seat>(), taken = List<(Text, MonotonicTime)>(), answers = List<Refusal?>()
+  for _ in 0..2000 {
+    _ = tasks.sleep(if rng.below(200) == 0 { 4s } else { 25ms * rng.below(3) })
+    float = Name.all[rng.below(2)].name
+    aboard = seats.count(seat => seat.float == float)
+    if rng.below(9) < 4 and seats.find_where(seat => seat.float == float) is some(at) {
+      town.leave(edit tx, seats.remove(at))
+      if aboard == 1 { taken.retain(join => join.0 != float) }
+      continue
+    }
+
+    now = Clock.monotonic()
+    recent = taken.count(join => join.0 == float and now - join.1 < 5s)
+    expected: Refusal? = if aboard == 5 {
+      :float_is_full
+    } else if recent == 20 {
+      :float_is_busy
+    } else {
+      none
+    }
+
+    for seat in seats { _ = town.take_outbox(seat.drummer) }
+    before = copy town.floats.get(float)
+
+    var refusal: Refusal? = none
+    seats.push(town.join(edit tx, float)) catch e { refusal = e }
+    expect refusal == expected and town.outboxes.size() == seats.size
+    answers.push_unique(refusal)
+    if refusal is none {
+      taken.push((float, now))
+    } else {
+      expect town.floats.get(float) == before
+      expect not seats.any(seat => town.has_output(seat.drummer))
+    }
+  }
+
+  expect answers.size == 3
 }
 
 test "a float keeps its lanterns while anyone is aboard, and starts afresh after that" {
