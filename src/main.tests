@@ -838,6 +838,29 @@ test "whatever a drummer has typed, or is partway through, their output isn't he
   })
 }
 
+fn with_room_for(size: Int, scenario: fn()) {
+  with_listener(listener.Options { ..talk.options, max_connections: size }, scenario)
+}
+
+const town_is_full: Text = "The town is full. Try again later.\n"
+
+const gave_way: Text =
+  "The town filled up before you joined a float, so you make way. Try again later.\n"
+
+test "callers who never join a float don't keep a friend out of a full town" with scenarios {
+  with_room_for(9, () => {
+    gather(3)
+    for i in 0..6 { _ = send("caller-{i}", ["\n", "help\n", "crew\n"][i % 3]) }
+    wait(6s)
+    expect receive("Hare").starts_with("KEEP THE FLOAT UPRIGHT")
+    expect send("Hare", "join heron\n").starts_with("You are Hare")
+
+    ended =
+      List.filled_by(6, i => write_bytes("caller-{i}", "", 1s)).filter(last => last.is_closed())
+    expect ended.size == 1 and ended[0].bytes().utf8_lossy() == gave_way
+  })
+}
+
 // With `only: []` there are no faults, and just the order of the server's tasks changes.
 test "six who join at once fill five different places" with scenarios {
   with_server(() => {
