@@ -861,6 +861,73 @@ test "callers who never join a float don't keep a friend out of a full town" wit
   })
 }
 
+table Typing   | typed: Str {
+  silence      | ""
+  blank_line   | "\n"
+  help         | "help\n"
+  no_name      | "join\n"
+  bad_phrase   | "left\n"
+  half_a_line  | "x"
+  endless_line | "x"
+}
+
+data Caller { is_aboard: Bool, typing: Typing, keeps_it_up: Bool }
+
+fn Caller.should_give_way(self) -> Bool {
+  not @is_aboard and (@typing is :silence or not @keeps_it_up)
+}
+
+test "in a full town, just those who are quiet and not aboard give way, one to each newcomer" (
+  callers: [Caller; 3],
+) with scenarios {
+  with_room_for(3, () => {
+    for at, caller in callers {
+      _ = send("caller-{at}", if caller.is_aboard { "join float {at}\n" } else { "" })
+    }
+
+    for round in 0..4 {
+      tasks.each_index(3, at => {
+        typing = callers[at].typing
+        typed = typing.typed.repeat(if typing is :endless_line { 300 } else { 1 })
+        if round == 0 or callers[at].keeps_it_up { _ = send("caller-{at}", typed) }
+      })
+
+      wait(2s)
+    }
+
+    for i in 0..callers.count(caller => caller.should_give_way()) {
+      expect send("newcomer-{i}", "join heron\n").contains("You are {players[i]}")
+    }
+
+    expect receive("one too many") == town_is_full
+    for at, caller in callers {
+      last = write_bytes("caller-{at}", "", 100ms)
+      expect last.is_closed() == caller.should_give_way()
+      expect last.bytes().utf8_lossy() == if caller.should_give_way() { gave_way } else { "" }
+    }
+  })
+}
+
+test "nobody who has typed gives way within five seconds" with scenarios {
+  with_room_for(1, () => {
+    _ = send("caller", "\n")
+    wait(4500ms)
+    expect receive("early") == town_is_full
+    wait(1s)
+    expect receive("late").starts_with("KEEP THE FLOAT UPRIGHT")
+  })
+}
+
+test "while there's room, a caller who hasn't joined has an hour" with scenarios {
+  with_room_for(2, () => {
+    _ = send("caller", each("", "\n", "jo"))
+    wait(59m)
+    expect visit().contains("You are Crane") and receive("caller") == ""
+    wait(2m)
+    expect receive("caller") == "You've been quiet for an hour, and are helped down.\n"
+  })
+}
+
 // With `only: []` there are no faults, and just the order of the server's tasks changes.
 test "six who join at once fill five different places" with scenarios {
   with_server(() => {
