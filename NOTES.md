@@ -61,6 +61,10 @@ a watcher in a later place, whose own name already gives them away.
   phrase that arrives just then is played, or else the apprentice's is. A resting float has no clock.
 - A player is also disconnected after an hour without typing, once 64 KB of their crew's output is
   waiting for them, or if their connection takes none of it for a minute.
+- When the town is full, a connection that hasn't joined a float, and has sent nothing for five seconds, gives
+  way to a newcomer. It's told why, and disconnected. In a rush, one that has never sent anything may have to
+  give way sooner. One that has stopped reading, with replies still to be sent, may keep its room until its
+  minute is up. Nobody aboard a float ever gives way.
 - Output never waits for the end of a line that a player is sending, however long it is.
 - At each corner, each phrase goes into the float's book under its drummer's clue, with their place in
   that stretch and how the corner went. A leaver's own phrase goes in. An apprentice's doesn't, and nor

@@ -48,6 +48,9 @@ pub const not_utf8: Text =
 pub const unknown_topic: Text =
   "Type book by itself, or with one topic: slope, turn, tower, wind or crowd.\n"
 
+pub const gave_way: Text =
+  "The town filled up before you joined a float, so you make way. Try again later.\n"
+
 pub const hurry: Text = "> Only a quarter of your turn is left. Play, or an apprentice will.\n"
 
 pub const out_of_time: Text =

@@ -5,12 +5,12 @@ import tasks
 import server/listener { Connection }
 import ./command { Command }
 import ./help
+import ./line_reader { Line, LineReader, max_line_size }
 import ./town { Seat, Shared }
 
-const max_line_size = 256
-
 pub const options: listener.Options = listener.Options {
-  idle_timeout: 1h,  // Players wait for their friends, and think.
+  idle_timeout: 1h,            // Players wait for their friends, and think.
+  evict_when_full: :any_idle,  // Until they join a float.
   shutdown_timeout: 4s,
   files_per_connection: 0,
   memory_per_connection: 160 << 10,  // One full outbox being sent, and another waiting.
@@ -26,19 +26,21 @@ fn leave(seat: Seat) {
 
 pub fn handle_connection(edit connection: Connection) {
   connection.send(help.welcome)
-  if board(edit connection) is some(rider) { ride(edit connection, rider.seat) }
+
+  // send_goodbye can't tell a caller who gives way from one who has been quiet for an hour.
+  boarded = board(edit connection) catch :full { return connection.send(help.gave_way) }
+  rider = boarded else return
+  connection.evict_when_full = :never
+  ride(edit connection, rider.seat)
 }
 
 // Returns none if the player quits without joining a float.
 fn board(edit connection: Connection) -> Rider? {
+  var reader = LineReader.new()
   loop {
+    // The listener counts a caller as quiet until their input is taken, so don't wait for a line.
     connection.mark_idle()
-    line = connection.read_line(max_line_size) catch :too_long {
-      connection.skip_line()
-      connection.send(help.too_long)
-      continue
-    }
-
+    line = reader.add(read_piece(edit connection)) else continue
     match understand(edit connection, line) {
       :join("") | :go | :play(_) | :look | :crew | :book(_) => connection.send(help.how_to_join)
       :unknown_topic => connection.send(help.unknown_topic + help.how_to_join)
@@ -58,26 +60,15 @@ fn board(edit connection: Connection) -> Rider? {
 }
 
 fn ride(edit connection: Connection, seat: Seat) {
-  var is_in_long_line = false
+  var reader = LineReader.new()
   loop {
     outbox = shared_state.change(Shared, (town, _) => town.take_outbox(seat.drummer))
     connection.send(outbox.text)
     if outbox.is_last { return }
 
     connection.mark_idle()
-    arrived = read_line_or_wake(edit connection, seat) catch :too_long {
-      connection.skip(connection.buffered().find_or_end('\n'))
-      is_in_long_line = true
-      continue
-    }
-
-    line = arrived else continue
-    if is_in_long_line {
-      connection.send(help.too_long)
-      is_in_long_line = false
-      continue
-    }
-
+    piece = read_piece_or_wake(edit connection, seat) else continue
+    line = reader.add(piece) else continue
     typed = understand(edit connection, line)
     if typed is :quit { return }
     connection.send(obey(typed, seat) catch e { help.refused(e) })
@@ -113,27 +104,37 @@ fn rules() -> Text {
   help.rules(shared_state.read(Shared, town => town.turn_length()))
 }
 
+// Waits for input, and takes what has arrived, up to and including the first LF.
+fn read_piece(edit connection: Connection) -> List<u8> {
+  if connection.buffered().is_empty() { connection.fill_buffer() }
+  connection.read_some(connection.buffered().find_or_end('\n') + 1)
+}
+
 // Returns none if there's output to send first.
-fn read_line_or_wake(edit connection: Connection, seat: Seat) -> List<u8>? {
-  connection.read_line_or(
+fn read_piece_or_wake(edit connection: Connection, seat: Seat) -> List<u8>? {
+  line = connection.read_line_or(
     max_line_size,
     town.output_added_for(seat.drummer),
     () => shared_state.read(Shared, town => town.has_output(seat.drummer)),
-  )
+  ) catch :too_long {
+    return read_piece(edit connection)
+  }
+
+  concat([try line, if connection.had_crlf { "\r\n" } else { "\n" }])
 }
 
 // People make typos, so a bad line is explained, and the connection stays open.
-fn understand(edit connection: Connection, line: [u8]) -> Command {
-  // Replacing the bytes that can't be read would make different floats' names the same.
-  text = line.utf8() else {
-    connection.send(help.not_utf8)
-    return :nothing
+fn understand(edit connection: Connection, line: Line) -> Command {
+  match line {
+    :too_long => connection.send(help.too_long)
+    :not_utf8 => connection.send(help.not_utf8)
+    :typed(text) => return command.parse(text) catch problem {
+      connection.send(help.bad_phrase(problem))
+      :nothing
+    }
   }
 
-  command.parse(text) catch problem {
-    connection.send(help.bad_phrase(problem))
-    :nothing
-  }
+  :nothing
 }
 
 // The listener calls this whenever a connection ends, unless handle_connection returned normally.

@@ -1,0 +1,32 @@
+// Puts the bytes that a player sends together into lines, however they're split.
+
+pub const max_line_size = 256
+
+pub type Line = typed(Text) | too_long | not_utf8
+
+// `size` counts all of the line so far. `kept` stops growing once it's sure to be too long.
+pub type LineReader { kept: List<u8> = [], size: Int = 0 }
+
+pub fn LineReader.new() -> LineReader { LineReader {} }
+
+// Returns the line that this piece ends, if it ends one.
+pub fn LineReader.add(edit self, piece: [u8]) -> Line? {
+  require piece.find_or_end('\n') >= piece.size - 1
+
+  for byte in piece {
+    if byte == '\n' { return replace(edit self, LineReader.new()).line() }
+    if @size <= max_line_size { @kept.push(byte) }
+    @size += 1
+  }
+
+  none
+}
+
+fn LineReader.line(self) -> Line {
+  cr_size = if @kept.ends_with("\r") { 1 } else { 0 }
+  if @size - cr_size > max_line_size { return :too_long }
+
+  // Replacing the bytes that can't be read would make different floats' names the same.
+  text = @kept[..@kept.size - cr_size].utf8() else return :not_utf8
+  :typed(text)
+}
