@@ -692,6 +692,40 @@ test "a stray space or tab in a name doesn't split the crew" with scenarios {
   })
 }
 
+const new_float: Text = """
+  This float is new. If your friends are already aboard, then the names differ:
+  quit and try again, in plain letters.
+
+  """
+
+test "a friend whose name only looks the same is told that their float is new" with scenarios {
+  with_server(() => {
+    for player in ["first", "second", "curly"] { _ = receive(player) }
+    alone =
+      "You are Crane, at the front left of the float.\nWaiting for 2 more to join this float.\n"
+    expect send("first", "join cat's\n") == alone + new_float
+    expect send("first", "look\n") == alone
+    expect send("second", "join CAT'S\n")
+      == "You are Carp, at the front right of the float.\nWaiting for 1 more to join this float.\n"
+    expect send("curly", "join cat’s\n") == alone + new_float
+
+    _ = send("first", "quit\n")
+    expect receive("second")
+      == "Crane has climbed down.\nCarp moves to the front left, and is Crane from now on.\n{alone}"
+    expect send("second", "look\n") == alone
+  })
+}
+
+test "a name with a stray arrow key in it is refused, and seats nobody" with scenarios {
+  with_server(() => {
+    _ = receive("Crane")
+    expect send("Crane", "join heron\u{1b}[D\n")
+      == "That name has a control character, perhaps from an arrow key. Type it again.\n"
+    expect send("Crane", "join heron\n").ends_with(new_float)
+    expect send("Crane", "join heron\u{1b}[D\n") == "You're already on a float.\n"
+  })
+}
+
 test "strangers whose terminals don't send UTF-8 aren't put on one float" with scenarios {
   with_server(() => {
     for player in ["festival", "heron"] { _ = receive(player) }
