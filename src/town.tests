@@ -181,6 +181,31 @@ test "an outbox has its drummer's letters, in order, and nobody else's" (
   }
 }
 
+test "whoever joins a float that nobody is aboard is told that it's new, and nobody else ever is" (
+  steps: List<(Player, Name, Bool)>,
+) {
+  var town = empty_town(), tx = Tx.for_test(), seats = Map<Player, Seat>()
+  for (player, name, sets_off) in steps {
+    var starter: Player? = none
+    if seats.swap_remove(player) is some(seat) {
+      if sets_off {
+        town.go(edit tx, seat, 1) catch _ {}
+      }
+
+      town.leave(edit tx, seat)
+    } else {
+      if not seats.any((_, seat) => seat.float == name.name) { starter = player }
+      seats.put(player, town.join(edit tx, name.name)) catch _ {}
+    }
+
+    for reader, seat in seats {
+      town.look(edit tx, seat)
+      told = town.take_outbox(seat.drummer).text.count("This float is new.")
+      expect told == if reader == starter { 1 } else { 0 }
+    }
+  }
+}
+
 // The model keeps the time of every join that each float has taken.
 test "a float with room takes a join unless it took 20 in the last five seconds" {
   var town = empty_town(), tx = Tx.for_test(), rng = random.new(each(0..4))
