@@ -39,6 +39,7 @@ a watcher in a later place, whose own name already gives them away.
 - Drummers are named for their places, since a chosen name could carry chat. A float's name is never
   shown. Its case doesn't matter, and any run of spaces and tabs inside it counts as one space. Other
   blanks, such as a full-width space, are kept as typed.
+- Whoever starts a float is told, once, that it's new, and what to do if they expected friends. Nobody else is.
 - The order of play moves on by one place at each corner. Who is told about what is shuffled, and
   everyone sees it.
 - A line that's out of turn, isn't a phrase, isn't UTF-8 or is over 256 bytes is refused, and only its

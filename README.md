@@ -27,6 +27,12 @@ A turn lasts three minutes at most. `--turn-seconds N` sets another length, from
 A stretch that has begun always reaches its corner. If you leave before you've played, or run out of time
 and are disconnected, an apprentice plays one `ka` for you. Your crew isn't told until the corner.
 
+Two names are the same if they differ only in case (so `ß` is `ss`), in the blanks around and between their
+words, or in whether an accent was typed with its letter or after it. Names that only look alike are different
+floats: `cat's` and `cat’s`, `マツリ` and `ﾏﾂﾘ`, or `night heron` and `nightheron`. So whoever starts a float is
+told that it's new. If you expected friends there, quit and try again in plain letters. A name with a control
+character, such as an arrow key sends, is refused.
+
 There's no vote to remove anyone. A crew with an unwelcome stranger picks another name.
 
 Crane, Fox and Turtle stand on the left, and Carp and Hare on the right. On each of the route's eight

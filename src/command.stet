@@ -6,6 +6,7 @@ import ./words
 
 pub type Command =
   | join(float: Text)
+  | bad_name
   | go
   | play(Phrase)
   | look
@@ -20,6 +21,7 @@ pub type Command =
 pub fn parse(line: Str) -> Command fails BadPhrase {
   match line.lower_ascii().words().list() {
     [] => :nothing
+    ["join", ..] if line.chars.any(is_stray_control) => :bad_name
     ["join", ..] => :join(float_name(line.trim()["join".size..]))
     ["go"] => :go
     ["look"] => :look
@@ -36,6 +38,8 @@ pub fn parse(line: Str) -> Command fails BadPhrase {
 fn topic_named(name: Str) -> Topic? {
   Topic.all.first_where(topic => words.topic_name(topic) == name)
 }
+
+fn is_stray_control(c: Char) -> Bool { unicode.category(c) is :control and not c.is_space() }
 
 const blanks = ascii_set(" \t")
 

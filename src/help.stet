@@ -45,6 +45,15 @@ pub const too_long: Text = "That line is too long. Nobody heard it.\n"
 pub const not_utf8: Text =
   "That line isn't UTF-8, so nobody heard it. Try again in plain letters.\n"
 
+pub const bad_name: Text =
+  "That name has a control character, perhaps from an arrow key. Type it again.\n"
+
+pub const new_float: Text = """
+  This float is new. If your friends are already aboard, then the names differ:
+  quit and try again, in plain letters.
+
+  """
+
 pub const unknown_topic: Text =
   "Type book by itself, or with one topic: slope, turn, tower, wind or crowd.\n"
 

@@ -44,6 +44,7 @@ fn board(edit connection: Connection) -> Rider? {
     match understand(edit connection, line) {
       :join("") | :go | :play(_) | :look | :crew | :book(_) => connection.send(help.how_to_join)
       :unknown_topic => connection.send(help.unknown_topic + help.how_to_join)
+      :bad_name => connection.send(help.bad_name)
       :join(float) => {
         seat = shared_state.change(Shared, (town, tx) => town.join(edit tx, float)) catch e {
           connection.send(help.refused(e))
@@ -92,7 +93,7 @@ fn obey(typed: Command, seat: Seat) -> Text {
     :crew => shared_state.change(Shared, (town, tx) => town.call_roll(edit tx, seat))
     :book(topic) => shared_state.change(Shared, (town, tx) => town.read_book(edit tx, seat, topic))
     :unknown_topic => return help.unknown_topic
-    :join(_) => return "You're already on a float.\n"
+    :join(_) | :bad_name => return "You're already on a float.\n"
     :help => return rules()
     :quit | :nothing => {}
   }

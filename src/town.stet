@@ -43,6 +43,7 @@ pub fn new(turn_length: Duration) -> SharedState<Town> {
 pub fn Town.turn_length(self) -> Duration { @clock.turn_length }
 
 pub fn Town.join(edit self, edit tx: Tx, float: Str) -> Seat {
+  is_new = not @floats.has(float)
   edit parade = @floats.get_or_insert(float, Parade.new())
   edit limit = @join_limits.get_or_insert(float, JoinLimit.new())
 
@@ -55,6 +56,7 @@ pub fn Town.join(edit self, edit tx: Tx, float: Str) -> Seat {
   @next_id += 1
   @outboxes.put(drummer, Outbox {})
   @deliver(edit tx, letters)
+  if is_new { @post(edit tx, drummer, help.new_float) }
   Seat { float, drummer }
 }
 

@@ -114,7 +114,7 @@ test "an outbox has its drummer's letters, in order, and nobody else's" (
   opening += [(0, :go(1)), (1, :go(2)), (0, :play(Phrase { strokes: [:don] }))]
 
   for (player, step) in opening + steps {
-    var letters = List<Letter>()
+    var letters = List<Letter>(), starter: DrummerId? = none
     if seats.get(player) is some(seat) {
       float = copy seat.float
       edit parade = parades.get_or_insert(float, Parade.new())
@@ -160,6 +160,7 @@ test "an outbox has its drummer's letters, in order, and nobody else's" (
       } else {
         joins.increment(name.name)
         seat = town.join(edit tx, name.name)
+        if parade.crew.is_empty() { starter = seat.drummer }
         letters = parade.join(seat.drummer)
         seats[player] = seat
       }
@@ -170,6 +171,7 @@ test "an outbox has its drummer's letters, in order, and nobody else's" (
       owed.get_or_insert(letter.to, "").add(narration.text(letter.notice, 3m))
     }
 
+    if starter is some(drummer) { owed.get_or_insert(drummer, "").add(help.new_float) }
     for _, seat in seats {
       expect town.outboxes.at(seat.drummer).text == (owed.get(seat.drummer) else "")
     }
