@@ -398,6 +398,30 @@ test "leavers' places stay taken, until they climb down from the last to the fir
   })
 }
 
+const full_and_moving: Text =
+  "That float is full and moving. If you dropped off, join again after the corner.\n"
+
+test "a drummer who drops off a full, moving float is told to join again after the corner"
+    with scenarios {
+  with_server(() => {
+    gather(5)
+    _ = send("Crane", "go\n")
+    catch_up(5)
+    _ = receive("sixth")
+    expect send("sixth", "join heron\n") == full_and_moving
+
+    close("Hare")
+    _ = receive("Hare")
+    expect send("Hare", "join heron\n") == full_and_moving
+    expect players.all(player => receive(player) == "")
+
+    for player in ["Crane", "Carp", "Fox", "Turtle"] { _ = send(player, "ka\n") }
+    expect send("Hare", "join heron\n").starts_with("You are Turtle")
+    expect send("sixth", "join heron\n")
+      == "That float already has five drummers. Try another name.\n"
+  })
+}
+
 const hurry: Text = "> Only a quarter of your turn is left. Play, or an apprentice will.\n"
 
 const out_of_time: Text =
