@@ -135,6 +135,9 @@ pub fn Parade.join(edit self, drummer: DrummerId) -> List<Letter> fails Refusal 
   claim @progress == old @progress and @stretch == old @stretch
   claim if succeeds { @disturbs_no_drummer(result) }
 
+  // Nobody is sent to another name while a place is about to come free.
+  claim if fails :float_is_full { @crew.all(member => @is_aboard(member)) }
+
   if @crew.size >= max_crew { fail Refusal.float_is_full }
   var letters = List<Letter>()
   if @stretch is none {
