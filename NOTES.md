@@ -45,7 +45,9 @@ a watcher in a later place, whose own name already gives them away.
 - A line that's out of turn, isn't a phrase, isn't UTF-8 or is over 256 bytes is refused, and only its
   sender knows.
 - Someone who joins a moving float watches, and drums from the next stretch. The crew is only told of
-  them once it rests, and never if they've left by then. A sixth is turned away.
+  them once it rests, and never if they've left by then.
+- A sixth is turned away. A resting float advises another name. A moving one says to join again after the
+  corner if they dropped off it, whether or not anyone has.
 - A float takes at most 20 joins in any five seconds. Anyone beyond that is told that it's busy, or that it's
   full if it is, and stays connected. A refused join doesn't count, and a forgotten float's count goes with it.
 - When a drummer leaves mid-stretch, a phrase that they've played stands. If they haven't played, an

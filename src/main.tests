@@ -374,7 +374,7 @@ test "leavers' places stay taken, until they climb down from the last to the fir
     expect receive("Carp").starts_with("Crane: KA  (1 left; drums so far: 1 left)\n")
     _ = send("Turtle", "quit\n")
     _ = receive("sixth")
-    expect send("sixth", "join heron\n").starts_with("That float already has five")
+    expect send("sixth", "join heron\n") == full_and_moving
 
     for player in ["Carp", "Fox", "Hare"] { _ = send(player, "don\n") }
     seen = receive("Carp")

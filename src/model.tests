@@ -44,6 +44,7 @@ pub fn Model.take_unread(edit self, drummer: DrummerId) -> List<Notice> {
 }
 
 pub fn Model.join(edit self, drummer: DrummerId) {
+  if @crew.size == 5 and @street is not none { fail Refusal.full_and_moving }
   if @crew.size == 5 { fail Refusal.float_is_full }
   if @street is none {
     @tell_crew(:joined(places[@crew.size]))

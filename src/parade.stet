@@ -39,6 +39,7 @@ pub data Letter { to: DrummerId, notice: Notice }
 
 pub type Refusal =
   | float_is_full
+  | full_and_moving
   | float_is_busy
   | too_few
   | already_moving
@@ -133,12 +134,16 @@ pub fn Parade.join(edit self, drummer: DrummerId) -> List<Letter> fails Refusal 
   claim succeeds == ((old @crew).size < 5)
   claim @crew == if succeeds { old @crew + [drummer] } else { old @crew }
   claim @progress == old @progress and @stretch == old @stretch
+  claim if fails { identical(self, old self) }
   claim if succeeds { @disturbs_no_drummer(result) }
 
   // Nobody is sent to another name while a place is about to come free.
   claim if fails :float_is_full { @crew.all(member => @is_aboard(member)) }
 
-  if @crew.size >= max_crew { fail Refusal.float_is_full }
+  if @crew.size >= max_crew {
+    fail if @stretch is none { Refusal.float_is_full } else { Refusal.full_and_moving }
+  }
+
   var letters = List<Letter>()
   if @stretch is none {
     letters += @tell_all(:joined(Place.all[@crew.size]))

@@ -153,7 +153,9 @@ test "an outbox has its drummer's letters, in order, and nobody else's" (
       }
     } else if step is :come_or_leave(name) {
       edit parade = parades.get_or_insert(name.name, Parade.new())
-      if parade.crew.size == 5 {
+      if parade.crew.size == 5 and parade.whose_turn() is not none {
+        expect town.join(edit tx, name.name) fails :full_and_moving
+      } else if parade.crew.size == 5 {
         expect town.join(edit tx, name.name) fails :float_is_full
       } else if joins.get(name.name) == 20 {  // No time passes in this test.
         expect town.join(edit tx, name.name) fails :float_is_busy
