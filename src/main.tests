@@ -716,6 +716,42 @@ test "a stray space or tab in a name doesn't split the crew" with scenarios {
   })
 }
 
+test "a full-width or no-break space counts as a space" with scenarios {
+  with_server(() => {
+    for (player, blank) in [("Crane", " "), ("Carp", "\u{3000}"), ("Fox", "\u{a0}")] {
+      _ = receive(player)
+      expect send(player, "join{blank}\n") == how_to_join
+      expect send(player, "join{blank}night{blank}heron\n").starts_with("You are {player},")
+    }
+
+    _ = send("Crane", "go\n")
+    catch_up(3)
+    heard = [send("Crane", "don\u{3000}ka\n"), receive("Carp"), receive("Fox")]
+    expect heard.all(text => text.starts_with("Crane: DON KA  (4 left;"))
+    expect send("Crane", "book\u{3000}turn\n") == "The phrase book has nothing on the turn yet.\n"
+    expect send("Crane", "\u{3000}\n") == ""
+  })
+}
+
+test "telnet's option requests are ignored at the start of a line, and nowhere else"
+    with scenarios {
+  with_server(() => {
+    for player in players[..3] { _ = receive(player) }
+    requests: List<u8> = [
+      0xff, 0xfb, 0x1f, 0xff, 0xfb, 0x20, 0xff, 0xfb, 0x18, 0xff, 0xfd, 0x01, 0xff, 0xfd, 0x03,
+    ]
+    for line in ["join heron\r\n", "look\r\n"] {
+      expect write_bytes("Crane", concat([requests, line]), 1s).bytes().starts_with("You are Crane")
+    }
+
+    expect write_bytes("Carp", requests, 1s).bytes().is_empty()
+    expect send("Carp", "join heron\n").starts_with("You are Carp")
+    for line in [concat(["join caf", [0xe9], "\n"]), concat(["join he", requests[12..], "ron\n"])] {
+      expect write_bytes("Fox", line, 1s).bytes().starts_with("That line isn't UTF-8")
+    }
+  })
+}
+
 const new_float: Text = """
   This float is new. If your friends are already aboard, then the names differ:
   quit and try again, in plain letters.
