@@ -1,11 +1,16 @@
 type Word = night | heron | nightheron
-type Blank = space | tab
+type Blank = Int where 0 <= it < 25
+
+// This is Unicode's White_Space.
+const white_space: Text =
+  " \t\n\u{b}\u{c}\r\u{85}\u{a0}\u{1680}\u{2028}\u{2029}\u{202f}\u{205f}\u{3000}"
+    + "\u{2000}\u{2001}\u{2002}\u{2003}\u{2004}\u{2005}\u{2006}\u{2007}\u{2008}\u{2009}\u{200a}"
 
 fn spacing(run: [Blank]) -> Text {
-  run.map(blank => Text(if blank is :tab { "\t" } else { " " })).join("")
+  run.map(blank => "{white_space.char_list()[blank]}").join("")
 }
 
-test "a name is its words, whatever spaces and tabs are around them" (
+test "a name is its words, whatever blanks are around them" (
   words: List<(Blank, List<Blank>, Word)>,
   trailing: List<Blank>,
 ) {
@@ -13,6 +18,23 @@ test "a name is its words, whatever spaces and tabs are around them" (
     words.map(((first, more, word)) => "{spacing([first])}{spacing(more)}{word.name}").join("")
   name = words.map(((_, _, word)) => Text(word.name)).join(" ")
   expect parse("join{typed}{spacing(trailing)}") == :join(name)
+}
+
+test "any blank does just what a space does, anywhere in any line" {
+  line = each(
+    " ",
+    " join ",
+    " join A b ",
+    " go ",
+    " look ",
+    " crew ",
+    " book turn ",
+    " book x ",
+    " help ",
+    " quit ",
+    " don ka ",
+  )
+  expect parse(line.replace(" ", spacing([each(0..25)]))) == parse(line)
 }
 
 // Every control character is in this range.

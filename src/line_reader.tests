@@ -20,3 +20,22 @@ test "a line has up to 256 bytes besides its ending, and leaves nothing behind f
 }
 
 expect lines_in(concat(["caf", [0xe9], "\n"]), 2) == [:not_utf8]
+
+// An option can be any byte, even CR or LF.
+test "any of telnet's requests is dropped from the start of a line, but counts toward its size" {
+  request: List<u8> = [0xff, u8(each(0xfb..=0xfe)), u8(each(0..256))]
+  for (count, size) in [(1, 0), (2, 4), (1, 253), (1, 254), (85, 1), (86, 0), (200, 4)] {
+    typed = "x".repeat(size)
+    expected: Line = if 3 * count + size <= 256 { :typed(typed) } else { :too_long }
+    line = concat([List.filled(count, request).join([]), typed])
+    for piece_size in [2, 2000] {
+      expect lines_in(concat([line, "\n", line, "\r\n"]), piece_size) == [expected, expected]
+    }
+  }
+}
+
+test "nothing else that has an FF is taken for a request" {
+  verb = u8(each(0..256))
+  if verb is not 0xfb..=0xfe { expect lines_in([0xff, verb, 'x', '\n'], 1)[0] == :not_utf8 }
+  expect lines_in([' ', 0xff, verb, 'x', '\n'], 1)[0] == :not_utf8
+}

@@ -752,6 +752,17 @@ test "telnet's option requests are ignored at the start of a line, and nowhere e
   })
 }
 
+test "an option that's a CR or an LF doesn't end its line, aboard or not" with scenarios {
+  with_server(() => {
+    _ = receive("Crane")
+    request: List<u8> = [0xff, 0xfd, each('\r', '\n')]
+    for line in ["join heron\n", "look\n"] {
+      expect write_bytes("Crane", concat([request, "\n"]), 1s).bytes().is_empty()
+      expect write_bytes("Crane", concat([request, line]), 1s).bytes().starts_with("You are Crane")
+    }
+  })
+}
+
 const new_float: Text = """
   This float is new. If your friends are already aboard, then the names differ:
   quit and try again, in plain letters.
