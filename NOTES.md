@@ -37,8 +37,8 @@ a watcher in a later place, whose own name already gives them away.
 - The lean is judged at the corner, and never in the middle of a stretch.
 - Pauses aren't chat, so phrases sound when they're played, and not on a fixed beat.
 - Drummers are named for their places, since a chosen name could carry chat. A float's name is never
-  shown. Its case doesn't matter, and any run of spaces and tabs inside it counts as one space. Other
-  blanks, such as a full-width space, are kept as typed.
+  shown.
+- Any run of blanks (Unicode's white space) counts as one space, anywhere in a line, and so inside a name too.
 - Whoever starts a float is told, once, that it's new, and what to do if they expected friends. Nobody else is.
 - The order of play moves on by one place at each corner. Who is told about what is shuffled, and
   everyone sees it.

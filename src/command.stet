@@ -18,11 +18,12 @@ pub type Command =
   | nothing
 
 // Any line that isn't a command is meant as a phrase.
-pub fn parse(line: Str) -> Command fails BadPhrase {
+pub fn parse(typed: Str) -> Command fails BadPhrase {
+  line = unicode.words(typed).join(" ")
   match line.lower_ascii().words().list() {
     [] => :nothing
     ["join", ..] if line.chars.any(is_stray_control) => :bad_name
-    ["join", ..] => :join(float_name(line.trim()["join".size..]))
+    ["join", ..] => :join(unicode.name_key(line["join".size..]))
     ["go"] => :go
     ["look"] => :look
     ["crew"] => :crew
@@ -40,13 +41,6 @@ fn topic_named(name: Str) -> Topic? {
 }
 
 fn is_stray_control(c: Char) -> Bool { unicode.category(c) is :control and not c.is_space() }
-
-const blanks = ascii_set(" \t")
-
-// Nobody is shown a name, so friends couldn't see a difference in its case or its spacing.
-fn float_name(typed: Str) -> Text {
-  unicode.name_key(typed).split_in(blanks).filter(word => not word.is_empty()).join(" ")
-}
 
 expect parse(" Join  Night Heron ") == :join("night heron")
 expect parse("join 祭") == :join("祭")
