@@ -44,6 +44,8 @@ a watcher in a later place, whose own name already gives them away.
   everyone sees it.
 - A line that's out of turn, isn't a phrase, isn't UTF-8 or is over 256 bytes is refused, and only its
   sender knows.
+- Telnet's option requests (FF, one of FB to FE, and any byte) are ignored at the start of a line, and get no
+  answer. They count toward its 256 bytes.
 - Someone who joins a moving float watches, and drums from the next stretch. The crew is only told of
   them once it rests, and never if they've left by then.
 - A sixth is turned away. A resting float advises another name. A moving one says to join again after the

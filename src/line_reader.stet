@@ -4,7 +4,8 @@ pub const max_line_size = 256
 
 pub type Line = typed(Text) | too_long | not_utf8
 
-// `size` counts all of the line so far. `kept` stops growing once it's sure to be too long.
+// `size` counts all of the line so far. `kept` leaves out telnet's option requests at its start,
+// and stops growing once it's too long.
 pub type LineReader { kept: List<u8> = [], size: Int = 0 }
 
 pub fn LineReader.new() -> LineReader { LineReader {} }
@@ -14,8 +15,14 @@ pub fn LineReader.add(edit self, piece: [u8]) -> Line? {
   require piece.find_or_end('\n') >= piece.size - 1
 
   for byte in piece {
-    if byte == '\n' { return replace(edit self, LineReader.new()).line() }
-    if @size <= max_line_size { @kept.push(byte) }
+    if @kept is [0xff, 0xfb..=0xfe] {
+      @kept.clear()  // This byte is the option of a telnet request, even if it's an LF.
+    } else if byte == '\n' {
+      return replace(edit self, LineReader.new()).line()
+    } else if @kept.size <= max_line_size {
+      @kept.push(byte)
+    }
+
     @size += 1
   }
 
