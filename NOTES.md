@@ -1,10 +1,9 @@
 # Notes
 
 ## Open question
-Should `crew` show who has joined a moving float? The ticket "Show me my crew" lists watchers and counts
-their places. But then a drummer could signal their clue by coming and going on a spare connection,
-which breaks rule 5. So the rule is kept: until the corner, a watcher is only shown to themselves, and to
-a watcher in a later place, whose own name already gives them away.
+How slowly may someone read, and still "keep reading" in rule 14? At 20 joins in five seconds, comings and goings
+send each drummer just under 1 KB a second. It's taken to mean keeping up with that, so a slower reader can
+still fall 64 KB behind.
 
 ## Rules that must always hold
 1. The lean is exactly the street plus the strokes played, each toward its drummer's side.
@@ -14,7 +13,7 @@ a watcher in a later place, whose own name already gives them away.
 4. Until the corner, only I see my clue. After it, everyone sees what everybody knew. No earlier
    street or reveal gives a clue away.
 5. There is no chat: until the corner, all that my crew gets from me is one phrase in my turn, even if
-   I leave.
+   I leave. This rule takes each connection as one player.
 6. A spill costs lanterns and nothing else.
 7. A stretch that has begun reaches its corner, on the street that was dealt. Leaving or stalling never
    gets a crew a corner that playing `ka` wouldn't have.
@@ -89,6 +88,7 @@ a watcher in a later place, whose own name already gives them away.
   those for the phrases so far. No line of the book or a reminder is over 80 columns.
 - `crew` has a line for each place that's taken, in the order of places, and then one on the free places.
   That's at most seven lines of 80 columns. With any other word, it's refused as a bad phrase is.
+- Until the corner, `crew` only shows a watcher to themselves, and to a watcher in a later place.
 - Mid-stretch, `crew` shows a leaver as if they had stayed, and an apprentice's `ka` as their having
   played. It counts an unseen watcher's place as free, and so always adds that someone else may have
   joined, unless it shows all five.

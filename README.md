@@ -13,6 +13,10 @@ machines in, listen on `0.0.0.0:9000`. Nothing is encrypted or saved.
 
 A turn lasts three minutes at most. `--turn-seconds N` sets another length, from 1 to 600.
 
+The town holds as many connections as the machine's memory and open files allow. When it's full, one that
+hasn't joined a float, and has been quiet for five seconds, gives way to a newcomer. Nobody aboard a float ever
+does. So callers who join floats, or keep typing, can still fill the town.
+
 ## Play it
 
 | Type | To |
@@ -26,6 +30,7 @@ A turn lasts three minutes at most. `--turn-seconds N` sets another length, from
 
 A stretch that has begun always reaches its corner. If you leave before you've played, or run out of time
 and are disconnected, an apprentice plays one `ka` for you. Your crew isn't told until the corner.
+If you drop off a full float while it's moving, join it again after the corner.
 
 Two names are the same if they differ only in case (so `ß` is `ss`), in the blanks around and between their
 words, or in whether an accent was typed with its letter or after it. Names that only look alike are different
@@ -33,7 +38,9 @@ floats: `cat's` and `cat’s`, `マツリ` and `ﾏﾂﾘ`, or `night heron` and
 told that it's new. If you expected friends there, quit and try again in plain letters. A name with a control
 character, such as an arrow key sends, is refused.
 
-There's no vote to remove anyone. A crew with an unwelcome stranger picks another name.
+There's no vote to remove anyone. A crew with an unwelcome stranger picks another name. A float takes at
+most 20 joins in any five seconds, so nobody can drown its crew in comings and goings. If it's busy, try again
+in a few seconds.
 
 Crane, Fox and Turtle stand on the left, and Carp and Hare on the right. On each of the route's eight
 stretches, everyone gets a private clue and plays one phrase. The lean at the corner is the sum of:
@@ -125,6 +132,10 @@ Proved, for every street, phrase and order of moves:
   drummers have played, are playing and are still to play, counting a leaver's apprentice as the leaver.
 - **`crew` carries no signal to a drummer.** On a moving float, it depends on no clue, and a drummer's
   answer doesn't show who has joined or left. A watcher's also shows the watchers in earlier places.
+- **A full float's refusal** changes nothing on it, and is the same whether or not a drummer has left. It only
+  advises another name if all five are still aboard.
+- **The count of joins** lets one through exactly when it wouldn't be the 21st in five seconds, and leaves out
+  those that it refuses. That the town asks it about every join, and heeds it, is only tested.
 - **Each deal is seeded** with 64 fresh bits from the system's random source.
 - **Nobody can manage alone.** Whatever your clue, any one choice of the whole crew's phrases spills on
   some street that fits it. The crew also spills on some street if nobody listens to anybody.
@@ -158,6 +169,10 @@ Only tested:
 - That the book and the reminders fit 80 columns, and a full summary 24 lines.
 - That `crew` fits seven lines of 80 columns, makes no turn longer, and counts the free places. On a moving
   float, that count includes the place of any watcher whom you aren't shown.
+- That a busy float's refusal changes nothing and reaches nobody else, and that no pattern of comings and
+  goings cuts off a drummer who reads 1 KB a second. test/visits.stet tries 2,000 visits on the built server.
+- Who gives way in a full town, and what they're told.
+- That whoever starts a float, and nobody else, is told that it's new.
 - That the town has an apprentice play as soon as it's a leaver's turn.
 - The turn clock: that a turn ends on time whatever anyone does, that its drummer is warned, told why and
   disconnected, and that a phrase at the last moment is never played along with the apprentice's.
@@ -167,13 +182,13 @@ Only tested:
 - That the text and the picture say what the letters do. Every clue is checked word for word.
 - That no typed text reaches another player. A letter can't hold text, and tests check that a refused line
   reaches nobody.
-- Reading commands and names, races, long lines, and silent or slow clients. test/run.stet plays 40 full crews at
-  once on the built server.
+- Reading commands, names, blanks and telnet's requests, races, long lines, and silent or slow clients.
+  test/run.stet plays 40 full crews at once on the built server.
 
 ## The code
 
 In src/, `phrase`, `place`, `street`, `stretch`, `route`, `book`, `roll_call` and `parade` are the rules, and
 `fairness`, `secrecy`, `book_steers_nothing` and `go_follows_the_roll` have proofs about them. `narration`,
 `recap`, `book_text`, `roll_call_text`, `picture`, `words` and `help` write the text.
-`town` holds all the floats, `turn_clock` times their turns, `talk` and `command` serve a connection, and
-`main` starts the server.
+`town` holds all the floats, `turn_clock` times their turns, and `join_limit` counts their joins. `talk`,
+`line_reader` and `command` serve a connection, and `main` starts the server.

@@ -1,5 +1,7 @@
 # Reviews
 
+The owner has since settled the ten gaps below. Gaps 3 and 7 to 10 are mended, and 1, 2, 4, 5 and 6 stay as they are.
+
 ## 2027-01-06, at f67aaab
 
 **No bug found.** I read the code, and tried these on the built server:
