@@ -2,7 +2,7 @@
 
 ## Open question
 How slowly may someone read, and still "keep reading" in rule 14? At 20 joins in five seconds, comings and goings
-send each drummer just under 1 KB a second. It's taken to mean keeping up with that, so a slower reader can
+send each drummer up to about 1 KB a second. It's taken to mean keeping up with that, so a slower reader can
 still fall 64 KB behind.
 
 ## Rules that must always hold
