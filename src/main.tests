@@ -29,15 +29,23 @@ fn receive(connection: Str) -> Text { send(connection, "") }
 
 const players: List<Text> = ["Crane", "Carp", "Fox", "Hare", "Turtle"]
 
+// Connects a player and seats them on the float "heron". Returns what they're told as they join.
+fn board(player: Str) -> Text {
+  expect receive(player).starts_with("KEEP THE FLOAT UPRIGHT")
+  told = send(player, "join heron\r\n")
+  expect told.starts_with("You are ")
+  told
+}
+
 // Seats the first `size` players, each on a connection named for their place, and reads their
 // output.
 fn gather(size: Int) {
-  for player in players[..size] {
-    expect receive(player).starts_with("KEEP THE FLOAT UPRIGHT")
-    expect send(player, "join heron\r\n").starts_with("You are {player}")
-  }
-
+  for player in players[..size] { expect board(player).starts_with("You are {player}") }
   catch_up(size)
+}
+
+fn clue_lines(seen: Str) -> List<Text> {
+  seen.lines().filter(line => line.contains("Only you know")).map(line => Text(line))
 }
 
 fn catch_up(size: Int) {
@@ -138,9 +146,7 @@ test "a drummer can't signal to the crew by coming and going on a spare connecti
 
 // This reads only what players are sent, and works from the rules in README.md.
 fn lean_from_clues(briefings: [Text]) -> Int {
-  told = briefings
-    .map(text => text.lines().filter(line => line.starts_with("Only you")).join(" "))
-    .join(" ")
+  told = clue_lines(briefings.join("")).join(" ")
   swing = if told.contains("uphill") { 1 } else if told.contains("downhill") { 5 } else { 3 }
   pushes = [
     ("turn left", swing),
@@ -166,7 +172,7 @@ test "over a whole parade, each lean shown follows from the clues and phrases" w
     for corner in 0..8 {
       first = send("Crane", "go\n")
       briefings = [first] + players[1..size].map(player => receive(player))
-      expect briefings.all(text => text.count("Only you know") == 1)
+      expect briefings.all(text => clue_lines(text).size == 1)
 
       var lean = lean_from_clues(briefings)
       for turn in 0..size {
@@ -191,8 +197,7 @@ test "over a whole parade, each lean shown follows from the clues and phrases" w
 // was told what.
 fn start_and_collect_clues() -> List<Text> {
   briefings = [send("Crane", "go\n"), receive("Carp"), receive("Fox")]
-  clues =
-    briefings.join("").lines().filter(line => line.starts_with("Only you")).map(line => Text(line))
+  clues = clue_lines(briefings.join(""))
   expect clues.size == 3
   clues.sorted()
 }
@@ -254,7 +259,7 @@ test "before the corner, what a player is sent depends on no clue but their own"
     var first_seen = Map<(Int, Text), Text>(), repeats = 0
     for _ in 0..30 {
       for at, heard in transcripts_before_the_corner() {
-        clues = Set.of(heard.lines().filter(line => line.starts_with("Only you know")))
+        clues = Set.of(clue_lines(heard))
         expect clues.size == if at == 3 { 0 } else { 1 }
 
         entitled_to = heard.lines().filter(line => line.contains(" knows ") or clues.has(line))
@@ -280,10 +285,9 @@ test "a dropped connection goes unnoticed until the corner, and its player comes
     expect receive("Crane") == "" and receive("Carp") == ""
     expect players[..2].map(player => send(player, "look\n")) == looks
 
-    _ = receive("Fox")
-    back = send("Fox", "join heron\n")
+    back = board("Fox")
     expect back.starts_with("You are Hare") and back.contains("You're watching")
-    expect not back.contains("Only you know")
+    expect clue_lines(back) == []
 
     _ = send("Crane", "ka\n")
     _ = receive("Carp")
@@ -334,8 +338,7 @@ test "leaving doesn't dodge a spill" with scenarios {
     expect apprentice_lines(seen) == ["An apprentice played for Fox."]
     expect seen.ends_with("\nFox has climbed down.\nWaiting for 1 more to join this float.\n")
 
-    _ = receive("newcomer")
-    _ = send("newcomer", "join heron\n")
+    _ = board("newcomer")
     expect send("Crane", "go\n").contains("Eel Market (2 of 8), 36 lanterns lit")
   })
 }
@@ -343,8 +346,8 @@ test "leaving doesn't dodge a spill" with scenarios {
 test "a leaver's phrase stands, and is revealed as their own" with scenarios {
   with_server(() => {
     gather(3)
-    told = send("Crane", "go\ndon\n").lines().first_where(line => line.starts_with("Only you know"))
-    clue = Text(told else panic("Crane has a clue")).trim_prefix("Only you know: ").trim_suffix(".")
+    [told] = clue_lines(send("Crane", "go\ndon\n")) else panic("Crane has one clue")
+    clue = told.trim_prefix("Only you know: ").trim_suffix(".")
     catch_up(3)
     _ = send("Crane", "quit\n")
     expect receive("Carp") == "" and receive("Fox") == ""
@@ -438,8 +441,7 @@ test "a silent drummer doesn't stop the float for over three minutes" with scena
     expect last.is_closed() and last.bytes().ends_with(hurry + out_of_time)
 
     close("Carp")
-    _ = receive("Carp")
-    expect send("Carp", "join heron\n").contains("You're watching")
+    expect board("Carp").contains("You're watching")
   })
 }
 
@@ -474,7 +476,8 @@ fn listen_for(player: Str, text: Str) -> (Text, Int) {
   (heard.utf8_lossy(), now_ms())
 }
 
-table Stall    | typed: Str {
+// What a player can send without playing a phrase or leaving.
+table Typing   | typed: Text {
   silence      | ""
   blank_line   | "\n"
   look         | "look\n"
@@ -483,23 +486,27 @@ table Stall    | typed: Str {
   help         | "help\n"
   go           | "go\n"
   join         | "join heron\n"
-  bad_phrase   | "ka ka ka ka ka\n"
+  no_name      | "join\n"
+  not_a_phrase | "left\n"
+  long_phrase  | "ka ka ka ka ka\n"
   half_a_line  | "x"
-  endless_line | "x"
-  watcher      | ""
-  crewmate     | ""
+  endless_line | "x".repeat(300)
 }
 
-// None of these plays a phrase.
-fn stall(kind: Stall, staller: Str, crewmate: Str) {
-  match kind {
-    :endless_line => _ = send(staller, kind.typed.repeat(300))
+type Bystander = nobody | watcher | crewmate
+
+// What a drummer types, and who else acts just after.
+data Stall { typing: Typing, bystander: Bystander }
+
+fn Stall.act_out(self, staller: Str, crewmate: Str) {
+  _ = send(staller, @typing.typed)
+  match @bystander {
+    :nobody => {}
     :watcher => {
       _ = send("watcher", "join heron\n")
       close("watcher")
     }
     :crewmate => _ = send(crewmate, "look\ngo\ndon\n")
-    else => _ = send(staller, kind.typed)
   }
 }
 
@@ -521,9 +528,9 @@ test "whatever anyone does, a turn without a phrase ends three minutes after it 
     began = now_ms()
     staller = players[turn]
     crewmate = players[(turn + 1) % 3]
-    for kind in stalls {
+    for stall in stalls {
       wait(23s)
-      stall(kind, staller, crewmate)
+      stall.act_out(staller, crewmate)
     }
 
     // This asks for more than the network holds, so the server's send has to wait.
@@ -633,10 +640,7 @@ test "a resting float has no clock, and a crew who all stall leave it to their w
     )
 
     lanterns = seen.cut_text("which leaves ").1?.cut('.').0 else "40"
-    for player in ["second", "third"] {
-      _ = receive(player)
-      _ = send(player, "join heron\n")
-    }
+    for player in ["second", "third"] { _ = board(player) }
 
     expect send("watcher", "go\n").contains("Eel Market (2 of 8), {lanterns} lanterns lit")
   })
@@ -934,8 +938,8 @@ test "whatever a drummer has typed, or is partway through, their output isn't he
 ) with scenarios {
   with_server(() => {
     gather(2)
-    for kind in stalls {
-      stall(kind, "Crane", "Carp")
+    for stall in stalls {
+      stall.act_out("Crane", "Carp")
       catch_up(2)
       _ = visit()
       expect receive("Crane").contains("Fox has climbed down.")
@@ -966,17 +970,10 @@ test "callers who never join a float don't keep a friend out of a full town" wit
   })
 }
 
-table Typing   | typed: Str {
-  silence      | ""
-  blank_line   | "\n"
-  help         | "help\n"
-  no_name      | "join\n"
-  bad_phrase   | "left\n"
-  half_a_line  | "x"
-  endless_line | "x"
-}
+// Joining would change whether a caller is aboard.
+type Loitering = Typing where it is not :join
 
-data Caller { is_aboard: Bool, typing: Typing, keeps_it_up: Bool }
+data Caller { is_aboard: Bool, typing: Loitering, keeps_it_up: Bool }
 
 fn Caller.should_give_way(self) -> Bool {
   not @is_aboard and (@typing is :silence or not @keeps_it_up)
@@ -992,9 +989,8 @@ test "in a full town, just those who are quiet and not aboard give way, one to e
 
     for round in 0..4 {
       tasks.each_index(3, at => {
-        typing = callers[at].typing
-        typed = typing.typed.repeat(if typing is :endless_line { 300 } else { 1 })
-        if round == 0 or callers[at].keeps_it_up { _ = send("caller-{at}", typed) }
+        caller = callers[at]
+        if round == 0 or caller.keeps_it_up { _ = send("caller-{at}", caller.typing.typed) }
       })
 
       wait(2s)
@@ -1053,7 +1049,7 @@ test "when everyone says go and drums at once, one street is dealt and all hear 
     replies = simulate(only: [], () => tasks.map_index(3, i => send(players[i], "go\ndon\n")))
     heard = List.filled_by(3, i => replies[i] + receive(players[i]))
     for text in heard {
-      expect text.count("Only you know") == 1 and text.count("Crane: DON") == 1
+      expect clue_lines(text).size == 1 and text.count("Crane: DON") == 1
       expect text.count(": DON") == heard[0].count(": DON")
     }
   })
@@ -1115,12 +1111,13 @@ test "a book is its own float's, and goes when the last of the crew does" with s
   })
 }
 
-test "reading the book doesn't make a turn longer" with scenarios {
+test "typing book or crew doesn't make a turn longer" with scenarios {
+  (typed, answer) = each(("book\n", empty_book), ("crew\n", Text("playing now")))
   with_turns_of(2, () => {
     gather(3)
     began = now_ms()
     _ = send("Crane", "go\n")
-    while now_ms() - began < 1800 { expect send("Crane", "book\n").contains(empty_book) }
+    while now_ms() - began < 1800 { expect send("Crane", typed).contains(answer) }
     (_, ended) = listen_for("Carp", "Crane: KA ")
     expect is_on_time(ended - began, 2000) and write_bytes("Crane", "", 1s).is_closed()
   })
@@ -1143,11 +1140,6 @@ test "whoever reads the book as the corner is turned sees no entry before its re
   })
 }
 
-fn board(player: Str) {
-  _ = receive(player)
-  expect send(player, "join heron\n").starts_with("You are ")
-}
-
 // Returns what crew shows a player, once they've read all that came before it.
 fn crew_for(player: Str) -> Text {
   _ = receive(player)
@@ -1156,10 +1148,10 @@ fn crew_for(player: Str) -> Text {
 
 test "crew follows a float from its first drummer to its second parade" with scenarios {
   with_server(() => {
-    board("Crane")
+    _ = board("Crane")
     expect crew_for("Crane") == "Crane (you)   front left\nFour places are free.\n"
 
-    for player in ["Carp", "Fox"] { board(player) }
+    for player in ["Carp", "Fox"] { _ = board(player) }
     catch_up(3)
     expect send("Carp", "CREW\n") == """
       Crane         front left   plays first
@@ -1187,7 +1179,7 @@ test "crew follows a float from its first drummer to its second parade" with sce
 
       """
 
-    board("Hare")
+    _ = board("Hare")
     expect crew_for("Hare") == """
       Crane         front left   still to play
       Carp          front right  has played
@@ -1208,7 +1200,7 @@ test "crew follows a float from its first drummer to its second parade" with sce
         """
     }
 
-    board("Turtle")
+    _ = board("Turtle")
     expect crew_for("Turtle") == """
       Crane         front left   plays fourth
       Carp          front right  plays fifth
@@ -1267,10 +1259,10 @@ test "nobody can signal through crew by coming, going or leaving mid-stretch" wi
     gather(3)
     _ = send("Crane", "go\ndon\n")
     drummers = ["Carp", "Fox"].map(player => crew_for(player))
-    board("Hare")
+    _ = board("Hare")
     watcher = crew_for("Hare")
 
-    board("spare")
+    _ = board("spare")
     expect crew_for("spare").ends_with("""
       Hare          back right   watching
       Turtle (you)  middle left  watching
@@ -1310,17 +1302,6 @@ test "whoever types crew as the float sets off is answered in step with the rest
       expect before.count("plays first") + rest.count("playing now") == 2
       expect before.count("{players[at]} (you)") + rest.count("{players[at]} (you)") == 2
     }
-  })
-}
-
-test "typing crew doesn't make a turn longer" with scenarios {
-  with_turns_of(2, () => {
-    gather(3)
-    began = now_ms()
-    _ = send("Crane", "go\n")
-    while now_ms() - began < 1800 { expect send("Crane", "crew\n").contains("playing now") }
-    (_, ended) = listen_for("Carp", "Crane: KA ")
-    expect is_on_time(ended - began, 2000) and write_bytes("Crane", "", 1s).is_closed()
   })
 }
 
