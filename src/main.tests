@@ -1,14 +1,20 @@
-// These tests run the real main on a simulated network and clock.
+// Tests how the server starts and stops. These tests, and those in scenes/, run the real main on a
+// simulated network and clock.
 import tasks
 import server/scenarios {
-  checkpoint, close, run_command, wait, send_sigterm, write_bytes, write_bytes_until,
+  checkpoint, close, run_command, send_sigterm, wait, write_bytes, write_bytes_until,
 }
+import ./scenes/client {
+  Stall, Typing, apprentice_lines, board, catch_up, clue_lines, drum_first_stretch, gather, now_ms,
+  players, receive, send, start_and_collect_clues, visit,
+}
+import ./scenes/expected
 
-fn with_server(scenario: fn()) {
+pub fn with_server(scenario: fn()) {
   scenarios.run(main, settings: ["--listen", "127.0.0.1:8090"], scenario)
 }
 
-fn with_turns_of(seconds: Int, scenario: fn()) {
+pub fn with_turns_of(seconds: Int, scenario: fn()) {
   scenarios.run(
     main,
     settings: ["--listen", "127.0.0.1:8090", "--turn-seconds", "{seconds}"],
@@ -16,40 +22,8 @@ fn with_turns_of(seconds: Int, scenario: fn()) {
   )
 }
 
-fn with_listener(options: listener.Options, scenario: fn()) {
+pub fn with_listener(options: listener.Options, scenario: fn()) {
   scenarios.run(() => serve(options), settings: ["--listen", "127.0.0.1:8090"], scenario)
-}
-
-// Sends text on the named connection, which stays open, and returns what arrives within a second.
-fn send(connection: Str, text: Str) -> Text {
-  write_bytes(connection, text, 1s).bytes().utf8_lossy()
-}
-
-fn receive(connection: Str) -> Text { send(connection, "") }
-
-const players: List<Text> = ["Crane", "Carp", "Fox", "Hare", "Turtle"]
-
-// Connects a player and seats them on the float "heron". Returns what they're told as they join.
-fn board(player: Str) -> Text {
-  expect receive(player).starts_with("KEEP THE FLOAT UPRIGHT")
-  told = send(player, "join heron\r\n")
-  expect told.starts_with("You are ")
-  told
-}
-
-// Seats the first `size` players, each on a connection named for their place, and reads their
-// output.
-fn gather(size: Int) {
-  for player in players[..size] { expect board(player).starts_with("You are {player}") }
-  catch_up(size)
-}
-
-fn clue_lines(seen: Str) -> List<Text> {
-  seen.lines().filter(line => line.contains("Only you know")).map(line => Text(line))
-}
-
-fn catch_up(size: Int) {
-  for player in players[..size] { _ = receive(player) }
 }
 
 test "three friends drum a stretch, and all see the same corner" with scenarios {
@@ -77,7 +51,7 @@ test "look shows a player the stretch so far, just as they first saw it" with sc
       .replace("Carp lifts the sticks...\n", "")
     expect seen.contains("Crane: DON KA") and seen.contains("Carp: DOKO")
     expect send("Fox", "look\n") == "You are Fox, at the back left of the float.\n{seen}"
-    expect send("Fox", "join moon\n") == "You're already on a float.\n"
+    expect send("Fox", "join moon\n") == expected.already_aboard
   })
 }
 
@@ -193,15 +167,6 @@ test "over a whole parade, each lean shown follows from the clues and phrases" w
   })
 }
 
-// Returns the three clues of the stretch that Crane starts, in an order that doesn't depend on who
-// was told what.
-fn start_and_collect_clues() -> List<Text> {
-  briefings = [send("Crane", "go\n"), receive("Carp"), receive("Fox")]
-  clues = clue_lines(briefings.join(""))
-  expect clues.size == 3
-  clues.sorted()
-}
-
 // A crew of three has 30 streets, and 40 fair deals give about 22 different ones. They give 10 or
 // fewer less than once in a hundred billion tries.
 fn expect_varied_streets(next_street: fn() -> List<Text>) {
@@ -308,10 +273,6 @@ test "a dropped connection goes unnoticed until the corner, and its player comes
   })
 }
 
-fn apprentice_lines(seen: Str) -> List<Str> {
-  seen.lines().filter(line => line.contains("apprentice played"))
-}
-
 // Crane starts a new float, again and again, until it's dealt a street that has these clues.
 fn set_off_on(clues: [Str]) {
   loop {
@@ -377,7 +338,7 @@ test "leavers' places stay taken, until they climb down from the last to the fir
     expect receive("Carp").starts_with("Crane: KA  (1 left; drums so far: 1 left)\n")
     _ = send("Turtle", "quit\n")
     _ = receive("sixth")
-    expect send("sixth", "join heron\n") == full_and_moving
+    expect send("sixth", "join heron\n") == expected.full_and_moving
 
     for player in ["Carp", "Fox", "Hare"] { _ = send(player, "don\n") }
     seen = receive("Carp")
@@ -401,9 +362,6 @@ test "leavers' places stay taken, until they climb down from the last to the fir
   })
 }
 
-const full_and_moving: Text =
-  "That float is full and moving. If you dropped off, join again after the corner.\n"
-
 test "a drummer who drops off a full, moving float is told to join again after the corner"
     with scenarios {
   with_server(() => {
@@ -411,11 +369,11 @@ test "a drummer who drops off a full, moving float is told to join again after t
     _ = send("Crane", "go\n")
     catch_up(5)
     _ = receive("sixth")
-    expect send("sixth", "join heron\n") == full_and_moving
+    expect send("sixth", "join heron\n") == expected.full_and_moving
 
     close("Hare")
     _ = receive("Hare")
-    expect send("Hare", "join heron\n") == full_and_moving
+    expect send("Hare", "join heron\n") == expected.full_and_moving
     expect players.all(player => receive(player) == "")
 
     for player in ["Crane", "Carp", "Fox", "Turtle"] { _ = send(player, "ka\n") }
@@ -425,11 +383,6 @@ test "a drummer who drops off a full, moving float is told to join again after t
   })
 }
 
-const hurry: Text = "> Only a quarter of your turn is left. Play, or an apprentice will.\n"
-
-const out_of_time: Text =
-  "Your time ran out, so an apprentice takes your sticks. You may connect again.\n"
-
 test "a silent drummer doesn't stop the float for over three minutes" with scenarios {
   with_server(() => {
     gather(3)
@@ -438,7 +391,7 @@ test "a silent drummer doesn't stop the float for over three minutes" with scena
     wait(3m)
     expect receive("Fox").starts_with("Carp: KA  (1 right; drums so far: 2 left)\n")
     last = write_bytes("Carp", "", 1s)
-    expect last.is_closed() and last.bytes().ends_with(hurry + out_of_time)
+    expect last.is_closed() and last.bytes().ends_with(expected.hurry + expected.out_of_time)
 
     close("Carp")
     expect board("Carp").contains("You're watching")
@@ -464,8 +417,6 @@ test "a phrase that arrives as time runs out is played, or else the apprentice's
   })
 }
 
-fn now_ms() -> Int { checkpoint().at }
-
 // A scene's read returns about 150 ms after the last of a reply has arrived.
 fn is_on_time(elapsed_ms: Int, due_ms: Int) -> Bool { due_ms <= elapsed_ms < due_ms + 200 }
 
@@ -474,40 +425,6 @@ fn listen_for(player: Str, text: Str) -> (Text, Int) {
   heard = write_bytes_until(player, "", 10m, reply => reply.bytes().contains(text)).bytes()
   expect heard.contains(text)
   (heard.utf8_lossy(), now_ms())
-}
-
-// What a player can send without playing a phrase or leaving.
-table Typing   | typed: Text {
-  silence      | ""
-  blank_line   | "\n"
-  look         | "look\n"
-  crew         | "crew\n"
-  book         | "book\n"
-  help         | "help\n"
-  go           | "go\n"
-  join         | "join heron\n"
-  no_name      | "join\n"
-  not_a_phrase | "left\n"
-  long_phrase  | "ka ka ka ka ka\n"
-  half_a_line  | "x"
-  endless_line | "x".repeat(300)
-}
-
-type Bystander = nobody | watcher | crewmate
-
-// What a drummer types, and who else acts just after.
-data Stall { typing: Typing, bystander: Bystander }
-
-fn Stall.act_out(self, staller: Str, crewmate: Str) {
-  _ = send(staller, @typing.typed)
-  match @bystander {
-    :nobody => {}
-    :watcher => {
-      _ = send("watcher", "join heron\n")
-      close("watcher")
-    }
-    :crewmate => _ = send(crewmate, "look\ngo\ndon\n")
-  }
 }
 
 type Turn = Int where 0 <= it < 3
@@ -556,19 +473,19 @@ test "a drummer who keeps typing is warned alone, and the next gets a whole turn
     while now_ms() - began < 1800 {
       for line in ["look\n", "help\n", "left\n"] {
         reply = send("Crane", line)
-        for _ in 0..reply.count(hurry) { warned_at.push(now_ms() - began) }
+        for _ in 0..reply.count(expected.hurry) { warned_at.push(now_ms() - began) }
       }
     }
 
     expect warned_at.size == 1 and is_on_time(warned_at[0], 1500)
     (heard, ended) = listen_for("Carp", "Crane: KA ")
-    expect is_on_time(ended - began, 2000) and not heard.contains(hurry)
+    expect is_on_time(ended - began, 2000) and not heard.contains(expected.hurry)
     last = write_bytes("Crane", "", 1s)
-    expect last.is_closed() and last.bytes().utf8_lossy() == out_of_time
+    expect last.is_closed() and last.bytes().utf8_lossy() == expected.out_of_time
 
     wait(1500ms - Duration.from_ms(now_ms() - ended))
     expect send("Carp", "don\n").contains("Carp: DON  (3 right; drums so far: 2 right)")
-    expect not receive("Fox").contains(hurry)
+    expect not receive("Fox").contains(expected.hurry)
   })
 }
 
@@ -581,7 +498,7 @@ test "a drummer whose line never ends is told why and disconnected, on time" wit
     (_, ended) = listen_for("Carp", "Crane: KA ")
     expect is_on_time(ended - began, 2000)
     last = write_bytes("Crane", "", 1s)
-    expect last.is_closed() and last.bytes().utf8_lossy() == hurry + out_of_time
+    expect last.is_closed() and last.bytes().utf8_lossy() == expected.hurry + expected.out_of_time
   })
 }
 
@@ -591,7 +508,7 @@ test "no part of a long line is taken as a phrase, however it's split" with scen
     _ = send("Crane", "go\n")
     expect send("Crane", " ".repeat(each(258, 600))) == ""
     expect send("Crane", "{each("", "don", "don\r", "don".pad_start(300))}\ndoko\n")
-      .starts_with("That line is too long. Nobody heard it.\nCrane: DOKO ")
+      .starts_with("{expected.too_long}Crane: DOKO ")
   })
 }
 
@@ -652,7 +569,7 @@ test "a player can think for most of an hour" with scenarios {
     wait(59m)
     expect send("Crane", "go\n").contains("Your turn")
     wait(2m)
-    expect receive("Carp").ends_with("You've been quiet for an hour, and are helped down.\n")
+    expect receive("Carp").ends_with(expected.quiet_for_an_hour)
   })
 }
 
@@ -663,7 +580,7 @@ test "hearing the crew doesn't count as typing" with scenarios {
     for player in ["Crane", "Fox"] { _ = send(player, "look\n") }
     _ = send("Crane", "go\n")
     wait(2m)
-    expect receive("Carp").ends_with("You've been quiet for an hour, and are helped down.\n")
+    expect receive("Carp").ends_with(expected.quiet_for_an_hour)
     _ = send("Crane", "ka\n")
     expect send("Fox", "ka\n").contains("\nCarp has climbed down.\n")
   })
@@ -677,21 +594,20 @@ test "the hour without typing also runs in the middle of a long line" with scena
     _ = send("Crane", "quit\n")
     expect not write_bytes("Carp", "", 1s).is_closed()
     wait(2m)
-    expect receive("Carp").ends_with("You've been quiet for an hour, and are helped down.\n")
+    expect receive("Carp").ends_with(expected.quiet_for_an_hour)
   })
 }
 
 test "a line can have 256 bytes and no more, aboard or not" with scenarios {
   with_server(() => {
-    too_long = "That line is too long. Nobody heard it.\n"
     gather(2)
     _ = receive("Fox")
-    expect send("Fox", "{"join heron".pad_end(257)}\n") == too_long
+    expect send("Fox", "{"join heron".pad_end(257)}\n") == expected.too_long
     expect send("Fox", "{"join heron".pad_end(256)}\r\n").starts_with("You are Fox")
 
     _ = send("Crane", "go\n")
     catch_up(3)
-    expect send("Crane", "{"ka".pad_start(257)}\n") == too_long
+    expect send("Crane", "{"ka".pad_start(257)}\n") == expected.too_long
     expect send("Crane", "{"don".pad_start(256)}\n").starts_with("Crane: DON ")
   })
 }
@@ -724,7 +640,7 @@ test "a full-width or no-break space counts as a space" with scenarios {
   with_server(() => {
     for (player, blank) in [("Crane", " "), ("Carp", "\u{3000}"), ("Fox", "\u{a0}")] {
       _ = receive(player)
-      expect send(player, "join{blank}\n") == how_to_join
+      expect send(player, "join{blank}\n") == expected.how_to_join
       expect send(player, "join{blank}night{blank}heron\n").starts_with("You are {player},")
     }
 
@@ -767,22 +683,16 @@ test "an option that's a CR or an LF doesn't end its line, aboard or not" with s
   })
 }
 
-const new_float: Text = """
-  This float is new. If your friends are already aboard, then the names differ:
-  quit and try again, in plain letters.
-
-  """
-
 test "a friend whose name only looks the same is told that their float is new" with scenarios {
   with_server(() => {
     for player in ["first", "second", "curly"] { _ = receive(player) }
     alone =
       "You are Crane, at the front left of the float.\nWaiting for 2 more to join this float.\n"
-    expect send("first", "join cat's\n") == alone + new_float
+    expect send("first", "join cat's\n") == alone + expected.new_float
     expect send("first", "look\n") == alone
     expect send("second", "join CAT'S\n")
       == "You are Carp, at the front right of the float.\nWaiting for 1 more to join this float.\n"
-    expect send("curly", "join cat’s\n") == alone + new_float
+    expect send("curly", "join cat’s\n") == alone + expected.new_float
 
     _ = send("first", "quit\n")
     expect receive("second")
@@ -796,8 +706,8 @@ test "a name with a stray arrow key in it is refused, and seats nobody" with sce
     _ = receive("Crane")
     expect send("Crane", "join heron\u{1b}[D\n")
       == "That name has a control character, perhaps from an arrow key. Type it again.\n"
-    expect send("Crane", "join heron\n").ends_with(new_float)
-    expect send("Crane", "join heron\u{1b}[D\n") == "You're already on a float.\n"
+    expect send("Crane", "join heron\n").ends_with(expected.new_float)
+    expect send("Crane", "join heron\u{1b}[D\n") == expected.already_aboard
   })
 }
 
@@ -864,15 +774,6 @@ test "a drummer who takes no output for a minute loses their place" with scenari
   })
 }
 
-// A stranger connects, joins and quits. Returns all that they were sent.
-fn visit(stranger: Str = "stranger", float: Str = "heron") -> Text {
-  reply = write_bytes_until(stranger, "join {float}\nquit\n", 1s, reply => reply.is_closed())
-  close(stranger)
-  reply.bytes().utf8_lossy()
-}
-
-const busy: Text = "That float is busy. Try again in a few seconds.\n"
-
 test "a stranger who joins and quits as fast as they can doesn't throw the crew off"
     with scenarios {
   with_server(() => {
@@ -890,7 +791,7 @@ test "a stranger who joins and quits as fast as they can doesn't throw the crew 
     seen = players[..3].map(player => receive(player))
     expect seen.count(text => text.contains("too far behind")) == 0
     expect replies.count(reply => reply.contains("You are Hare")) == 20
-    expect replies.count(reply => reply.ends_with(how_to_join + busy)) == 980
+    expect replies.count(reply => reply.ends_with(expected.how_to_join + expected.busy)) == 980
     one_visit = """
       Hare climbs up to the back right.
       > 4 aboard. Anyone can type go to start down Eel Market.
@@ -912,8 +813,8 @@ test "a busy float takes a join again five seconds after its first, however ofte
     for _ in 0..19 { expect visit().contains("You are Carp") }
     _ = receive("Crane")
 
-    var reply = busy
-    while reply == busy { reply = send("Carp", "join heron\n") }
+    var reply = expected.busy
+    while reply == expected.busy { reply = send("Carp", "join heron\n") }
     expect reply.starts_with("You are Carp") and 5000 <= now_ms() - began < 5300
     expect receive("Crane")
       == "Carp climbs up to the front right.\nWaiting for 1 more to join this float.\n"
@@ -951,11 +852,6 @@ fn with_room_for(size: Int, scenario: fn()) {
   with_listener(listener.Options { ..talk.options, max_connections: size }, scenario)
 }
 
-const town_is_full: Text = "The town is full. Try again later.\n"
-
-const gave_way: Text =
-  "The town filled up before you joined a float, so you make way. Try again later.\n"
-
 test "callers who never join a float don't keep a friend out of a full town" with scenarios {
   with_room_for(9, () => {
     gather(3)
@@ -966,7 +862,7 @@ test "callers who never join a float don't keep a friend out of a full town" wit
 
     ended =
       List.filled_by(6, i => write_bytes("caller-{i}", "", 1s)).filter(last => last.is_closed())
-    expect ended.size == 1 and ended[0].bytes().utf8_lossy() == gave_way
+    expect ended.size == 1 and ended[0].bytes().utf8_lossy() == expected.gave_way
   })
 }
 
@@ -1000,11 +896,12 @@ test "in a full town, just those who are quiet and not aboard give way, one to e
       expect send("newcomer-{i}", "join heron\n").contains("You are {players[i]}")
     }
 
-    expect receive("one too many") == town_is_full
+    expect receive("one too many") == expected.town_is_full
     for at, caller in callers {
       last = write_bytes("caller-{at}", "", 100ms)
       expect last.is_closed() == caller.should_give_way()
-      expect last.bytes().utf8_lossy() == if caller.should_give_way() { gave_way } else { "" }
+      expect last.bytes().utf8_lossy()
+        == if caller.should_give_way() { expected.gave_way } else { "" }
     }
   })
 }
@@ -1013,7 +910,7 @@ test "nobody who has typed gives way within five seconds" with scenarios {
   with_room_for(1, () => {
     _ = send("caller", "\n")
     wait(4500ms)
-    expect receive("early") == town_is_full
+    expect receive("early") == expected.town_is_full
     wait(1s)
     expect receive("late").starts_with("KEEP THE FLOAT UPRIGHT")
   })
@@ -1025,7 +922,7 @@ test "while there's room, a caller who hasn't joined has an hour" with scenarios
     wait(59m)
     expect visit().contains("You are Crane") and receive("caller") == ""
     wait(2m)
-    expect receive("caller") == "You've been quiet for an hour, and are helped down.\n"
+    expect receive("caller") == expected.quiet_for_an_hour
   })
 }
 
@@ -1055,20 +952,6 @@ test "when everyone says go and drums at once, one street is dealt and all hear 
   })
 }
 
-const empty_book: Text = "The phrase book is empty. It fills at each corner.\n"
-const how_to_join: Text = "> Type join and a name for your float, the same one as your friends.\n"
-
-const five_topics: Text =
-  "Type book by itself, or with one topic: slope, turn, tower, wind or crowd.\n"
-
-// Drums the first stretch of a crew of three, and reads their output.
-fn drum_first_stretch() {
-  _ = send("Crane", "go\ndon ka\n")
-  _ = send("Carp", "doko doko\n")
-  _ = send("Fox", "don don\n")
-  catch_up(3)
-}
-
 test "anyone aboard can read the book, and nobody else knows that they did" with scenarios {
   with_server(() => {
     gather(3)
@@ -1078,8 +961,9 @@ test "anyone aboard can read the book, and nobody else knows that they did" with
 
     _ = send("Crane", "go\n")
     _ = receive("Hare")
-    expect send("Hare", "book\n") == how_to_join and send("Hare", "book turn\n") == how_to_join
-    expect send("Hare", "book left\n") == five_topics + how_to_join
+    expect send("Hare", "book\n") == expected.how_to_join
+      and send("Hare", "book turn\n") == expected.how_to_join
+    expect send("Hare", "book left\n") == expected.five_topics + expected.how_to_join
     expect send("Hare", "join heron\n").contains("You're watching")
     catch_up(3)
 
@@ -1087,7 +971,7 @@ test "anyone aboard can read the book, and nobody else knows that they did" with
       expect send(player, "book\n") == book
       tower = send(player, "book tower\n")
       expect tower.contains("on the tower") and send(player, "BOOK Tower\n") == tower
-      expect send(player, "book left\nbook slope turn\n") == five_topics.repeat(2)
+      expect send(player, "book left\nbook slope turn\n") == expected.five_topics.repeat(2)
       expect players[..4].all(other => receive(other) == "")
     }
   })
@@ -1099,20 +983,20 @@ test "a book is its own float's, and goes when the last of the crew does" with s
     drum_first_stretch()
     book = send("Fox", "book\n")
     for player in ["stranger", "latecomer", "newcomer"] { _ = receive(player) }
-    expect send("stranger", "join moon\nbook\n").ends_with(empty_book)
+    expect send("stranger", "join moon\nbook\n").ends_with(expected.empty_book)
 
     _ = send("latecomer", "join heron\n")
     for player in players[..3] { close(player) }
     _ = receive("latecomer")
-    expect book != empty_book and send("latecomer", "book\n") == book
+    expect book != expected.empty_book and send("latecomer", "book\n") == book
 
     close("latecomer")
-    expect send("newcomer", "join heron\nbook\n").ends_with(empty_book)
+    expect send("newcomer", "join heron\nbook\n").ends_with(expected.empty_book)
   })
 }
 
 test "typing book or crew doesn't make a turn longer" with scenarios {
-  (typed, answer) = each(("book\n", empty_book), ("crew\n", Text("playing now")))
+  (typed, answer) = each(("book\n", expected.empty_book), ("crew\n", Text("playing now")))
   with_turns_of(2, () => {
     gather(3)
     began = now_ms()
@@ -1135,7 +1019,7 @@ test "whoever reads the book as the corner is turned sees no entry before its re
     for at, reply in replies {
       (before, after) = (reply + receive(players[at])).cut_text("What everybody knew:")
       rest = after else panic("everyone sees the reveal")
-      expect before.count(empty_book) + rest.count("Our phrase book") == 2
+      expect before.count(expected.empty_book) + rest.count("Our phrase book") == 2
     }
   })
 }
@@ -1244,7 +1128,7 @@ test "crew needs a float, and takes no other words" with scenarios {
   with_server(() => {
     gather(3)
     _ = receive("passer-by")
-    expect send("passer-by", "crew\n") == how_to_join
+    expect send("passer-by", "crew\n") == expected.how_to_join
     for player in ["passer-by", "Carp"] {
       expect send(player, "crew all\n")
         == "A drum can only say don, doko and ka. Nobody heard that. Try help.\n"
