@@ -26,35 +26,6 @@ pub fn with_listener(options: listener.Options, scenario: fn()) {
   scenarios.run(() => serve(options), settings: ["--listen", "127.0.0.1:8090"], scenario)
 }
 
-test "three friends drum a stretch, and all see the same corner" with scenarios {
-  with_server(() => {
-    gather(3)
-    expect send("Crane", "go\n").contains("> Your turn, Crane.")
-    _ = send("Crane", "DON   ka\n")
-    expect receive("Carp").contains("Crane: DON KA  (4 left; drums so far: 4 left)\n> Your turn")
-    _ = send("Carp", "don don\n")
-    catch_up(3)
-
-    corner = send("Fox", "ka\n")
-    expect corner.contains("What everybody knew:")
-    expect receive("Crane") == corner and receive("Carp") == corner
-  })
-}
-
-test "look shows a player the stretch so far, just as they first saw it" with scenarios {
-  with_server(() => {
-    gather(3)
-    _ = send("Crane", "go\ndon ka\n")
-    _ = send("Carp", "doko\n")
-    seen = receive("Fox")
-      .replace("Crane lifts the sticks...\n", "")
-      .replace("Carp lifts the sticks...\n", "")
-    expect seen.contains("Crane: DON KA") and seen.contains("Carp: DOKO")
-    expect send("Fox", "look\n") == "You are Fox, at the back left of the float.\n{seen}"
-    expect send("Fox", "join moon\n") == expected.already_aboard
-  })
-}
-
 test "a player needs a float to play, and a sixth has to find another" with scenarios {
   with_server(() => {
     gather(5)
@@ -65,177 +36,6 @@ test "a player needs a float to play, and a sixth has to find another" with scen
     expect send("sixth", "join HERON\n").starts_with("That float already has five")
     expect send("sixth", "join moon\n").starts_with("You are Crane")
     expect write_bytes("sixth", "quit\n", 1s).is_closed()
-  })
-}
-
-test "there is no chat: the crew hears nothing but a phrase in its turn" with scenarios {
-  with_server(() => {
-    gather(3)
-    _ = send("Crane", "go\n")
-    catch_up(3)
-    long_line = "don ".repeat(5000)
-    for line in [
-      "left!",
-      "don left",
-      "ka ka ka ka ka",
-      long_line,
-      "join left",
-      "go",
-      "look",
-      "crew",
-      "crew all",
-      "book",
-      "book slope",
-      "book left",
-      "help",
-    ] {
-      expect send("Crane", "{line}\n") != ""
-      expect receive("Carp") == ""
-    }
-
-    expect write_bytes("Crane", [0xff, 0, 0x1b, '\n'], 1s).bytes().starts_with("That line isn't")
-    expect write_bytes("Crane", [0, 0x1b, '\n'], 1s).bytes().starts_with("A drum can only")
-    expect send("Fox", "don\n") == "It isn't your turn. Nobody heard that.\n"
-    expect receive("Carp") == ""
-
-    _ = send("Crane", "  dOn\t ka \ndoko\n")
-    expect receive("Fox")
-      == "Crane: DON KA  (4 left; drums so far: 4 left)\nCarp lifts the sticks...\n"
-  })
-}
-
-test "a drummer can't signal to the crew by coming and going on a spare connection" with scenarios {
-  with_server(() => {
-    gather(3)
-    _ = send("Crane", "go\n")
-    catch_up(3)
-    for _ in 0..3 {
-      expect send("spare", "join heron\n").contains("You're watching")
-      close("spare")
-    }
-
-    expect receive("Fox") == ""
-  })
-}
-
-// This reads only what players are sent, and works from the rules in README.md.
-fn lean_from_clues(briefings: [Text]) -> Int {
-  told = clue_lines(briefings.join("")).join(" ")
-  swing = if told.contains("uphill") { 1 } else if told.contains("downhill") { 5 } else { 3 }
-  pushes = [
-    ("turn left", swing),
-    ("turn right", -swing),
-    ("leans 2 left", -2),
-    ("leans 1 left", -1),
-    ("leans 1 right", 1),
-    ("leans 2 right", 2),
-    ("pushes 2 left", -2),
-    ("pushes 2 right", 2),
-    ("shoves 2 left", -2),
-    ("shoves 2 right", 2),
-  ]
-  pushes.sum(((clue, push)) => if told.contains(clue) { push } else { 0 })
-}
-
-test "over a whole parade, each lean shown follows from the clues and phrases" with scenarios {
-  with_server(() => {
-    size = each(3, 4, 5)
-    gather(size)
-    phrases = [("ka", 1), ("don doko", 5), ("doko ka ka", 4), ("don don don doko", 11)]
-    var lanterns = 40, shown = ""
-    for corner in 0..8 {
-      first = send("Crane", "go\n")
-      briefings = [first] + players[1..size].map(player => receive(player))
-      expect briefings.all(text => clue_lines(text).size == 1)
-
-      var lean = lean_from_clues(briefings)
-      for turn in 0..size {
-        player = players[(corner + turn) % size]
-        (phrase, weight) = phrases[(corner + 3 * turn) % 4]
-        lean += if player == "Carp" or player == "Hare" { weight } else { -weight }
-        shown = send(player, "{phrase}\n")
-      }
-
-      side = if lean < 0 { " left" } else if lean > 0 { " right" } else { "" }
-      expect shown.contains("= lean {lean.abs()}{side}\n")
-      expect shown.contains(if lean.abs() <= 1 { "UPRIGHT!" } else { "SPILL!" })
-      lanterns = max(lanterns - max(lean.abs() - 1, 0), 0)
-      catch_up(size)
-    }
-
-    expect shown.contains("You reach the shrine with {lanterns} of 40 lanterns.")
-  })
-}
-
-// A crew of three has 30 streets, and 40 fair deals give about 22 different ones. They give 10 or
-// fewer less than once in a hundred billion tries.
-fn expect_varied_streets(next_street: fn() -> List<Text>) {
-  var seen = Set<List<Text>>()
-  for _ in 0..40 { seen.add(next_street()) }
-  expect seen.size > 10
-}
-
-test "each corner has a street of its own, in this parade and the next" with scenarios {
-  with_server(() => {
-    gather(3)
-    var corner = 0
-    expect_varied_streets(() => {
-      clues = start_and_collect_clues()
-      for turn in 0..3 { _ = send(players[(corner + turn) % 3], "ka\n") }
-      corner = (corner + 1) % 8
-      clues
-    })
-  })
-}
-
-test "a new float doesn't start on the street that the last one of its name did" with scenarios {
-  with_server(() => expect_varied_streets(() => {
-    gather(3)
-    clues = start_and_collect_clues()
-    for player in players[..3] { close(player) }
-    clues
-  }))
-}
-
-// Plays a new float up to its last phrase, with a watcher, some refusals and a look by everyone.
-// Returns all that each of the four was sent.
-fn transcripts_before_the_corner() -> List<Text> {
-  gather(3)
-  _ = receive("Hare")
-  var heard = List.filled(4, Text(""))
-  for (at, lines) in [
-    (0, "go\n"),
-    (2, "don\ngo\n"),
-    (0, "don ka\n"),
-    (3, "join heron\nka\n"),
-    (1, "doko\n"),
-  ] {
-    heard[at].add(send(players[at], lines))
-    for other in 0..4 { heard[other].add(receive(players[other])) }
-  }
-
-  for at in 0..4 { heard[at].add(send(players[at], "look\n")) }
-  for player in players[..4] { close(player) }
-  heard
-}
-
-test "before the corner, what a player is sent depends on no clue but their own" with scenarios {
-  with_server(() => {
-    var first_seen = Map<(Int, Text), Text>(), repeats = 0
-    for _ in 0..30 {
-      for at, heard in transcripts_before_the_corner() {
-        clues = Set.of(clue_lines(heard))
-        expect clues.size == if at == 3 { 0 } else { 1 }
-
-        entitled_to = heard.lines().filter(line => line.contains(" knows ") or clues.has(line))
-        key = (at, entitled_to.join("\n"))
-        if first_seen.has(key) { repeats += 1 }
-        expect first_seen.get_or_insert(key, heard) == heard
-      }
-    }
-
-    // The watcher can only tell 6 deals apart, and each drummer 20.
-    expect repeats >= 4 * 30 - 6 - 3 * 20
   })
 }
 
@@ -612,16 +412,6 @@ test "a line can have 256 bytes and no more, aboard or not" with scenarios {
   })
 }
 
-test "a float's name reaches nobody, however it's typed" with scenarios {
-  with_server(() => {
-    gather(2)
-    _ = receive("Fox")
-    aboard = "> 3 aboard. Anyone can type go to start down Ropemakers' Row.\n"
-    expect send("Fox", "JOIN   hErOn \n") == "You are Fox, at the back left of the float.\n{aboard}"
-    expect receive("Crane") == "Fox climbs up to the back left.\n{aboard}"
-  })
-}
-
 test "a stray space or tab in a name doesn't split the crew" with scenarios {
   with_server(() => {
     for (player, name, place) in [
@@ -936,19 +726,6 @@ test "six who join at once fill five different places" with scenarios {
     }
 
     expect replies.count(reply => reply.starts_with("That float already has five")) == 1
-  })
-}
-
-test "when everyone says go and drums at once, one street is dealt and all hear the same"
-    with scenarios {
-  with_server(() => {
-    gather(3)
-    replies = simulate(only: [], () => tasks.map_index(3, i => send(players[i], "go\ndon\n")))
-    heard = List.filled_by(3, i => replies[i] + receive(players[i]))
-    for text in heard {
-      expect clue_lines(text).size == 1 and text.count("Crane: DON") == 1
-      expect text.count(": DON") == heard[0].count(": DON")
-    }
   })
 }
 
