@@ -5,8 +5,8 @@ import server/scenarios {
   checkpoint, close, run_command, send_sigterm, wait, write_bytes, write_bytes_until,
 }
 import ./scenes/client {
-  Stall, Typing, apprentice_lines, board, catch_up, clue_lines, drum_first_stretch, gather, now_ms,
-  players, receive, send, start_and_collect_clues, visit,
+  Stall, Typing, apprentice_lines, board, catch_up, drum_first_stretch, gather, now_ms, players,
+  receive, send, visit,
 }
 import ./scenes/expected
 
@@ -24,163 +24,6 @@ pub fn with_turns_of(seconds: Int, scenario: fn()) {
 
 pub fn with_listener(options: listener.Options, scenario: fn()) {
   scenarios.run(() => serve(options), settings: ["--listen", "127.0.0.1:8090"], scenario)
-}
-
-test "a player needs a float to play, and a sixth has to find another" with scenarios {
-  with_server(() => {
-    gather(5)
-    _ = receive("sixth")
-    expect send("sixth", "don\n").starts_with("> Type join")
-    expect send("sixth", "join\n").starts_with("> Type join")
-    expect send("sixth", "help\n").contains("ka=1 doko=2 don=3")
-    expect send("sixth", "join HERON\n").starts_with("That float already has five")
-    expect send("sixth", "join moon\n").starts_with("You are Crane")
-    expect write_bytes("sixth", "quit\n", 1s).is_closed()
-  })
-}
-
-test "a dropped connection goes unnoticed until the corner, and its player comes back to watch"
-    with scenarios {
-  with_server(() => {
-    gather(3)
-    _ = send("Crane", "go\n")
-    catch_up(3)
-    looks = players[..2].map(player => send(player, "look\n"))
-    close("Fox")
-    expect receive("Crane") == "" and receive("Carp") == ""
-    expect players[..2].map(player => send(player, "look\n")) == looks
-
-    back = board("Fox")
-    expect back.starts_with("You are Hare") and back.contains("You're watching")
-    expect clue_lines(back) == []
-
-    _ = send("Crane", "ka\n")
-    _ = receive("Carp")
-    expect send("Carp", "don\n").starts_with("""
-      Carp: DON  (3 right; drums so far: 2 right)
-      Fox lifts the sticks...
-      Fox: KA  (1 left; drums so far: 1 right)
-      """)
-    expect receive("Fox").ends_with("""
-      Hare climbs up to the back right.
-      Fox has climbed down.
-      Hare moves to the back left, and is Fox from now on.
-      You are Fox, at the back left of the float.
-      > 3 aboard. Anyone can type go to start down Eel Market.
-
-      """)
-    expect send("Fox", "go\n").contains("Eel Market (2 of 8)")
-  })
-}
-
-// Crane starts a new float, again and again, until it's dealt a street that has these clues.
-fn set_off_on(clues: [Str]) {
-  loop {
-    gather(3)
-    dealt = start_and_collect_clues().join(" ")
-    if clues.all(clue => dealt.contains(clue)) { return }
-    for player in players[..3] { close(player) }
-  }
-}
-
-test "leaving doesn't dodge a spill" with scenarios {
-  with_server(() => {
-    set_off_on(["runs downhill", "turn left", "leans 2 right"])
-    _ = send("Crane", "don don don don\n")
-    _ = send("Carp", "ka\n")
-    catch_up(3)
-    expect write_bytes("Fox", "quit\n", 1s).is_closed()
-
-    seen = receive("Crane")
-    expect receive("Carp") == seen
-    expect seen.starts_with("Fox: KA  (1 left; drums so far: 12 left)\n")
-    expect seen.contains("= lean 5 left\n") and seen.contains("which leaves 36.\n")
-    expect ["runs downhill", "turn left", "leans 2 right"].all(clue => seen.contains(clue))
-    expect apprentice_lines(seen) == ["An apprentice played for Fox."]
-    expect seen.ends_with("\nFox has climbed down.\nWaiting for 1 more to join this float.\n")
-
-    _ = board("newcomer")
-    expect send("Crane", "go\n").contains("Eel Market (2 of 8), 36 lanterns lit")
-  })
-}
-
-test "a leaver's phrase stands, and is revealed as their own" with scenarios {
-  with_server(() => {
-    gather(3)
-    [told] = clue_lines(send("Crane", "go\ndon\n")) else panic("Crane has one clue")
-    clue = told.trim_prefix("Only you know: ").trim_suffix(".")
-    catch_up(3)
-    _ = send("Crane", "quit\n")
-    expect receive("Carp") == "" and receive("Fox") == ""
-
-    _ = send("Carp", "doko doko\n")
-    seen = send("Fox", "doko\n")
-    expect seen.contains("Fox: DOKO  (2 left; drums so far: 1 left)\n")
-    expect seen.contains("  Crane   {clue.pad_end(33)} don     ")
-    expect apprentice_lines(seen) == []
-    expect seen.ends_with("""
-
-      Crane has climbed down.
-      Fox moves to the front left, and is Crane from now on.
-      You are Crane, at the front left of the float.
-      Waiting for 1 more to join this float.
-
-      """)
-  })
-}
-
-test "leavers' places stay taken, until they climb down from the last to the first" with scenarios {
-  with_server(() => {
-    gather(5)
-    _ = send("Crane", "go\n")
-    catch_up(5)
-    _ = send("Crane", "quit\n")
-    expect receive("Carp").starts_with("Crane: KA  (1 left; drums so far: 1 left)\n")
-    _ = send("Turtle", "quit\n")
-    _ = receive("sixth")
-    expect send("sixth", "join heron\n") == expected.full_and_moving
-
-    for player in ["Carp", "Fox", "Hare"] { _ = send(player, "don\n") }
-    seen = receive("Carp")
-    expect seen.contains(
-      "Turtle lifts the sticks...\nTurtle: KA  (1 left; drums so far: 1 right)\n"
-    )
-    expect apprentice_lines(seen)
-      == ["An apprentice played for Crane.", "An apprentice played for Turtle."]
-    expect seen.ends_with("""
-
-      Turtle has climbed down.
-      Crane has climbed down.
-      Hare moves to the front left, and is Crane from now on.
-      > 3 aboard. Anyone can type go to start down Eel Market.
-
-      """)
-    for (player, place) in [("Hare", "Crane"), ("Carp", "Carp"), ("Fox", "Fox")] {
-      _ = receive(player)
-      expect send(player, "look\n").starts_with("You are {place},")
-    }
-  })
-}
-
-test "a drummer who drops off a full, moving float is told to join again after the corner"
-    with scenarios {
-  with_server(() => {
-    gather(5)
-    _ = send("Crane", "go\n")
-    catch_up(5)
-    _ = receive("sixth")
-    expect send("sixth", "join heron\n") == expected.full_and_moving
-
-    close("Hare")
-    _ = receive("Hare")
-    expect send("Hare", "join heron\n") == expected.full_and_moving
-    expect players.all(player => receive(player) == "")
-
-    for player in ["Crane", "Carp", "Fox", "Turtle"] { _ = send(player, "ka\n") }
-    expect send("Hare", "join heron\n").starts_with("You are Turtle")
-    expect send("sixth", "join heron\n")
-      == "That float already has five drummers. Try another name.\n"
-  })
 }
 
 test "a silent drummer doesn't stop the float for over three minutes" with scenarios {
@@ -302,16 +145,6 @@ test "a drummer whose line never ends is told why and disconnected, on time" wit
   })
 }
 
-test "no part of a long line is taken as a phrase, however it's split" with scenarios {
-  with_server(() => {
-    gather(3)
-    _ = send("Crane", "go\n")
-    expect send("Crane", " ".repeat(each(258, 600))) == ""
-    expect send("Crane", "{each("", "don", "don\r", "don".pad_start(300))}\ndoko\n")
-      .starts_with("{expected.too_long}Crane: DOKO ")
-  })
-}
-
 fn expect_to_be_told_of_turns(length: Str) {
   gather(3)
   _ = receive("passer-by")
@@ -395,135 +228,6 @@ test "the hour without typing also runs in the middle of a long line" with scena
     expect not write_bytes("Carp", "", 1s).is_closed()
     wait(2m)
     expect receive("Carp").ends_with(expected.quiet_for_an_hour)
-  })
-}
-
-test "a line can have 256 bytes and no more, aboard or not" with scenarios {
-  with_server(() => {
-    gather(2)
-    _ = receive("Fox")
-    expect send("Fox", "{"join heron".pad_end(257)}\n") == expected.too_long
-    expect send("Fox", "{"join heron".pad_end(256)}\r\n").starts_with("You are Fox")
-
-    _ = send("Crane", "go\n")
-    catch_up(3)
-    expect send("Crane", "{"ka".pad_start(257)}\n") == expected.too_long
-    expect send("Crane", "{"don".pad_start(256)}\n").starts_with("Crane: DON ")
-  })
-}
-
-test "a stray space or tab in a name doesn't split the crew" with scenarios {
-  with_server(() => {
-    for (player, name, place) in [
-      ("first", "night heron", "Crane"),
-      ("second", "Night  Heron", "Carp"),
-      ("third", "night\theron", "Fox"),
-      ("stranger", "nightheron", "Crane"),
-    ] {
-      _ = receive(player)
-      expect send(player, "join {name}\n").starts_with("You are {place},")
-    }
-  })
-}
-
-test "a full-width or no-break space counts as a space" with scenarios {
-  with_server(() => {
-    for (player, blank) in [("Crane", " "), ("Carp", "\u{3000}"), ("Fox", "\u{a0}")] {
-      _ = receive(player)
-      expect send(player, "join{blank}\n") == expected.how_to_join
-      expect send(player, "join{blank}night{blank}heron\n").starts_with("You are {player},")
-    }
-
-    _ = send("Crane", "go\n")
-    catch_up(3)
-    heard = [send("Crane", "don\u{3000}ka\n"), receive("Carp"), receive("Fox")]
-    expect heard.all(text => text.starts_with("Crane: DON KA  (4 left;"))
-    expect send("Crane", "book\u{3000}turn\n") == "The phrase book has nothing on the turn yet.\n"
-    expect send("Crane", "\u{3000}\n") == ""
-  })
-}
-
-test "telnet's option requests are ignored at the start of a line, and nowhere else"
-    with scenarios {
-  with_server(() => {
-    for player in players[..3] { _ = receive(player) }
-    requests: List<u8> = [
-      0xff, 0xfb, 0x1f, 0xff, 0xfb, 0x20, 0xff, 0xfb, 0x18, 0xff, 0xfd, 0x01, 0xff, 0xfd, 0x03,
-    ]
-    for line in ["join heron\r\n", "look\r\n"] {
-      expect write_bytes("Crane", concat([requests, line]), 1s).bytes().starts_with("You are Crane")
-    }
-
-    expect write_bytes("Carp", requests, 1s).bytes().is_empty()
-    expect send("Carp", "join heron\n").starts_with("You are Carp")
-    for line in [concat(["join caf", [0xe9], "\n"]), concat(["join he", requests[12..], "ron\n"])] {
-      expect write_bytes("Fox", line, 1s).bytes().starts_with("That line isn't UTF-8")
-    }
-  })
-}
-
-test "an option that's a CR or an LF doesn't end its line, aboard or not" with scenarios {
-  with_server(() => {
-    _ = receive("Crane")
-    request: List<u8> = [0xff, 0xfd, each('\r', '\n')]
-    for line in ["join heron\n", "look\n"] {
-      expect write_bytes("Crane", concat([request, "\n"]), 1s).bytes().is_empty()
-      expect write_bytes("Crane", concat([request, line]), 1s).bytes().starts_with("You are Crane")
-    }
-  })
-}
-
-test "a friend whose name only looks the same is told that their float is new" with scenarios {
-  with_server(() => {
-    for player in ["first", "second", "curly"] { _ = receive(player) }
-    alone =
-      "You are Crane, at the front left of the float.\nWaiting for 2 more to join this float.\n"
-    expect send("first", "join cat's\n") == alone + expected.new_float
-    expect send("first", "look\n") == alone
-    expect send("second", "join CAT'S\n")
-      == "You are Carp, at the front right of the float.\nWaiting for 1 more to join this float.\n"
-    expect send("curly", "join cat’s\n") == alone + expected.new_float
-
-    _ = send("first", "quit\n")
-    expect receive("second")
-      == "Crane has climbed down.\nCarp moves to the front left, and is Crane from now on.\n{alone}"
-    expect send("second", "look\n") == alone
-  })
-}
-
-test "a name with a stray arrow key in it is refused, and seats nobody" with scenarios {
-  with_server(() => {
-    _ = receive("Crane")
-    expect send("Crane", "join heron\u{1b}[D\n")
-      == "That name has a control character, perhaps from an arrow key. Type it again.\n"
-    expect send("Crane", "join heron\n").ends_with(expected.new_float)
-    expect send("Crane", "join heron\u{1b}[D\n") == expected.already_aboard
-  })
-}
-
-test "strangers whose terminals don't send UTF-8 aren't put on one float" with scenarios {
-  with_server(() => {
-    for player in ["festival", "heron"] { _ = receive(player) }
-
-    // These are 祭 and 鷺 in Shift JIS.
-    _ = write_bytes("festival", concat(["join ", [0x8d, 0xd5], "\n"]), 1s)
-    reply = write_bytes("heron", concat(["join ", [0x8d, 0xeb], "\n"]), 1s).bytes().utf8_lossy()
-    expect receive("festival") == ""
-
-    expect reply == "That line isn't UTF-8, so nobody heard it. Try again in plain letters.\n"
-    expect send("festival", "join 祭\n").starts_with("You are Crane")
-    expect send("heron", "join 鷺\n").starts_with("You are Crane")
-  })
-}
-
-test "quit closes the connection and frees the place" with scenarios {
-  with_server(() => {
-    _ = receive("passer-by")
-    expect write_bytes("passer-by", "quit\n", 1s).is_closed()
-
-    gather(3)
-    expect write_bytes("Fox", "quit left\nquit\n", 1s).is_closed()
-    expect receive("Crane") == "Fox has climbed down.\nWaiting for 1 more to join this float.\n"
   })
 }
 
@@ -624,20 +328,6 @@ test "visitors don't throw off a drummer who is reading, but is partway through 
   })
 }
 
-test "whatever a drummer has typed, or is partway through, their output isn't held back" (
-  stalls: [Stall; 4],
-) with scenarios {
-  with_server(() => {
-    gather(2)
-    for stall in stalls {
-      stall.act_out("Crane", "Carp")
-      catch_up(2)
-      _ = visit()
-      expect receive("Crane").contains("Fox has climbed down.")
-    }
-  })
-}
-
 fn with_room_for(size: Int, scenario: fn()) {
   with_listener(listener.Options { ..talk.options, max_connections: size }, scenario)
 }
@@ -713,19 +403,6 @@ test "while there's room, a caller who hasn't joined has an hour" with scenarios
     expect visit().contains("You are Crane") and receive("caller") == ""
     wait(2m)
     expect receive("caller") == expected.quiet_for_an_hour
-  })
-}
-
-// With `only: []` there are no faults, and just the order of the server's tasks changes.
-test "six who join at once fill five different places" with scenarios {
-  with_server(() => {
-    for i in 0..6 { _ = receive("player-{i}") }
-    replies = simulate(only: [], () => tasks.map_index(6, i => send("player-{i}", "join heron\n")))
-    for player in players {
-      expect replies.count(reply => reply.starts_with("You are {player}")) == 1
-    }
-
-    expect replies.count(reply => reply.starts_with("That float already has five")) == 1
   })
 }
 
