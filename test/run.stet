@@ -1,30 +1,21 @@
 // Tries the built server over real sockets: many full crews parade at once, beside a player who
-// floods it and never reads. It's given the program's path in PROGRAM, and a free port in PORT.
-import exec
-import net
-import settings
+// floods it and never reads.
 import tasks
 import server/listener { Connection }
+import ./built_server { read_line, with_connection }
 
 const crews = 40
 
 fn main() {
-  program = Env.get("PROGRAM") else panic("PROGRAM isn't set")
-  port = settings.port("PORT") else panic("PORT isn't set")
-  command = exec.any_program(program, ["--listen", "127.0.0.1:{port}"])
-  :started(server) = exec.start(command, exec.Start { output: :pipe, error: :inherit })
-    else panic("the server didn't start")
-  if Exec.stream(server, :output)?.next() is none { panic("the server didn't start") }
+  server = built_server.start()
 
-  flooder = net.connect("127.0.0.1", port)
+  flooder = built_server.connect()
   flooder.add("join flood\n{"x".repeat(4 << 20)}\n{"help\n".repeat(10_000)}".bytes)
 
-  endings = tasks.map_index(crews * 5, player => {
-    socket = net.connect("127.0.0.1", port)
-    var connection = listener.wrap_outgoing(socket.id(), 30s)
+  endings = tasks.map_index(crews * 5, player => with_connection(connection => {
     score = parade(edit connection, "crew {player / 5}")
     (score, read_book(edit connection))
-  })
+  }))
 
   for crew in endings.chunks(5) {
     if not crew.all(ending => ending == crew[0]) {
@@ -32,7 +23,7 @@ fn main() {
     }
   }
 
-  if exec.stop(server, :term, 10s) is not :exited(0) { panic("the server didn't stop cleanly") }
+  built_server.stop(server)
 }
 
 // Plays from the first corner to the shrine, and returns the line that gives the score.
@@ -40,7 +31,7 @@ fn parade(edit connection: Connection, float: Str) -> Text {
   connection.send("join {float}\n")
   var is_leader = false, corners = 0
   loop {
-    line = connection.read_line(80).utf8_lossy()  // Every line has to fit a terminal.
+    line = read_line(edit connection)
     if line.starts_with("You are Crane") { is_leader = true }
     if is_leader and line.starts_with("> 5 aboard") { connection.send("go\n") }
     if line.starts_with("> Your turn") or line.starts_with("> You're last") {
@@ -66,7 +57,7 @@ fn read_book(edit connection: Connection) -> List<Text> {
   connection.send("book\nbook slope\nbook turn\nbook tower\nbook wind\nbook crowd\nbook end\n")
   var phrases = List<Text>()
   loop {
-    line = connection.read_line(80).utf8_lossy()
+    line = read_line(edit connection)
     if line.starts_with("Type book by itself") { break }
     if line.contains("don ka") { phrases.push(line) }
   }
