@@ -140,6 +140,9 @@ test "the reveal that begins the book ends with one more line" {
 test verdict {
   40 => "Not one lost. Yuragi will teach your drum language to its children."
   39 => "The float blazes like a second moon. The other crews go very quiet."
+  32 => "The float blazes like a second moon. The other crews go very quiet."
+  20 => "A fine glow, and a few gaps to tell stories about."
+  19 => "A brave flicker. The lantern maker sends you his warmest thanks."
   1  => "A brave flicker. The lantern maker sends you his warmest thanks."
   0  => "You arrive in the dark, still drumming. The cheer is the loudest of the night."
 }

@@ -111,8 +111,7 @@ test "crew needs a float, and takes no other words" with scenarios {
     _ = receive("passer-by")
     expect send("passer-by", "crew\n") == expected.how_to_join
     for player in ["passer-by", "Carp"] {
-      expect send(player, "crew all\n")
-        == "A drum can only say don, doko and ka. Nobody heard that. Try help.\n"
+      expect send(player, "crew all\n") == expected.unknown_syllable
     }
 
     expect players[..3].all(player => receive(player) == "")

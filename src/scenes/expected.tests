@@ -16,6 +16,9 @@ pub const hurry: Text = "> Only a quarter of your turn is left. Play, or an appr
 
 pub const too_long: Text = "That line is too long. Nobody heard it.\n"
 
+pub const unknown_syllable: Text =
+  "A drum can only say don, doko and ka. Nobody heard that. Try help.\n"
+
 pub const already_aboard: Text = "You're already on a float.\n"
 
 pub const five_topics: Text =
@@ -35,3 +38,5 @@ pub const out_of_time: Text =
   "Your time ran out, so an apprentice takes your sticks. You may connect again.\n"
 
 pub const quiet_for_an_hour: Text = "You've been quiet for an hour, and are helped down.\n"
+
+pub const festival_is_over: Text = "The festival is over for tonight.\n"

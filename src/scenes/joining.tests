@@ -2,7 +2,7 @@
 import tasks
 import server/scenarios { write_bytes }
 import /src/main { with_server }
-import ./client { gather, players, receive, send }
+import ./client { catch_up, gather, players, receive, send }
 import ./expected
 
 test "a player needs a float to play, and a sixth has to find another" with scenarios {
@@ -42,6 +42,20 @@ test "a stray space or tab in a name doesn't split the crew" with scenarios {
       _ = receive(player)
       expect send(player, "join {name}\n").starts_with("You are {place},")
     }
+  })
+}
+
+test "a name is the same however its ß or its accent is typed, and two can't set off"
+    with scenarios {
+  (first, second) = each(("straße", "STRASSE"), ("caf\u{e9}", "cafe\u{301}"))
+  with_server(() => {
+    catch_up(2)
+    expect send("Crane", "join {first}\n").starts_with("You are Crane")
+    expect send("Carp", "join {second}\n").starts_with("You are Carp")
+    expect receive("Crane").starts_with("Carp climbs up")
+
+    expect send("Crane", "go\n") == "The haulers won't pull until there are three drummers.\n"
+    expect receive("Carp") == ""
   })
 }
 

@@ -1,7 +1,7 @@
 // Tests how the bytes that a player sends are read as lines.
-import server/scenarios { write_bytes }
+import server/scenarios { close, write_bytes }
 import /src/main { with_server }
-import ./client { Stall, catch_up, gather, players, receive, send, visit }
+import ./client { Stall, apprentice_lines, catch_up, gather, players, receive, send, visit }
 import ./expected
 
 test "a line can have 256 bytes and no more, aboard or not" with scenarios {
@@ -86,5 +86,41 @@ test "whatever a drummer has typed, or is partway through, their output isn't he
       _ = visit()
       expect receive("Crane").contains("Fox has climbed down.")
     }
+  })
+}
+
+test "half a line waits for its end while output goes by, and is never played without one"
+    with scenarios {
+  with_server(() => {
+    gather(3)
+    _ = send("Crane", "go\n")
+    catch_up(3)
+    expect send("Carp", "do") == ""
+    _ = send("Crane", "ka\n")
+    prompt = receive("Carp")
+    expect prompt.starts_with("Crane: KA ") and prompt.contains("> Your turn, Carp.")
+
+    _ = receive("Fox")
+    heard = [send("Carp", "ko ka\n"), receive("Crane"), receive("Fox")]
+    expect heard.all(text => text.starts_with("Carp: DOKO KA  (3 right; drums so far: 2 right)\n"))
+
+    expect send("Fox", "don") == ""
+    close("Fox")
+    for player in ["Crane", "Carp"] {
+      seen = receive(player)
+      expect seen.starts_with("Fox: KA  (1 left; drums so far: 1 right)\n")
+      expect apprentice_lines(seen) == ["An apprentice played for Fox."]
+    }
+  })
+}
+
+test "a bad phrase is refused for what's wrong with it, even out of turn" with scenarios {
+  with_server(() => {
+    gather(3)
+    _ = send("Crane", "go\n")
+    catch_up(3)
+    expect send("Fox", "ka ka ka ka ka left\n") == expected.unknown_syllable
+    expect send("Fox", "don don don don don don\n")
+      == "A phrase has 1 to 4 syllables. Nobody heard that.\n"
   })
 }

@@ -125,3 +125,21 @@ test "when everyone says go and drums at once, one street is dealt and all hear 
     }
   })
 }
+
+test "the crowd calls out at a heavy phrase, and roars at a heavier one" with scenarios {
+  silence = "Carp lifts the sticks..."
+  call = `  "Sore! Sore!" The lanterns jump on their hooks.`
+  roar = `  The deck groans, and the crowd roars: "WASSHOI!"`
+  (phrase, next_line) = each(
+    ("don don", silence),
+    ("don don ka", call),
+    ("don don don", call),
+    ("don don don ka", roar),
+    ("don don don don", roar),
+  )
+  with_server(() => {
+    gather(3)
+    _ = send("Crane", "go\n")
+    expect send("Crane", "{phrase}\n").lines()[1] == next_line
+  })
+}
