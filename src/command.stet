@@ -1,35 +1,34 @@
 // Reads a line that a player typed.
 import unicode
-import ./phrase { BadPhrase, Phrase }
+import ./bad_line { BadLine }
+import ./phrase { Phrase }
 import ./street { Topic }
 import ./words
 
 pub type Command =
   | join(float: Text)
-  | bad_name
   | go
   | play(Phrase)
   | look
   | crew
   | book(Topic?)
-  | unknown_topic
   | help
   | quit
   | nothing
 
 // Any line that isn't a command is meant as a phrase.
-pub fn parse(typed: Str) -> Command fails BadPhrase {
+pub fn parse(typed: Str) -> Command fails BadLine {
   line = unicode.words(typed).join(" ")
   match line.lower_ascii().words().list() {
     [] => :nothing
-    ["join", ..] if line.chars.any(is_stray_control) => :bad_name
+    ["join", ..] if line.chars.any(c => unicode.category(c) is :control) => fail BadLine.bad_name
     ["join", ..] => :join(unicode.name_key(line["join".size..]))
     ["go"] => :go
     ["look"] => :look
     ["crew"] => :crew
     ["book"] => :book(none)
     ["book", name] if topic_named(name) is some(topic) => :book(topic)
-    ["book", ..] => :unknown_topic
+    ["book", ..] => fail BadLine.unknown_topic
     ["help"] | ["?"] => :help
     ["quit"] => :quit
     else => :play(phrase.parse(line))
@@ -39,8 +38,6 @@ pub fn parse(typed: Str) -> Command fails BadPhrase {
 fn topic_named(name: Str) -> Topic? {
   Topic.all.first_where(topic => words.topic_name(topic) == name)
 }
-
-fn is_stray_control(c: Char) -> Bool { unicode.category(c) is :control and not c.is_space() }
 
 expect parse(" Join  Night Heron ") == :join("night heron")
 expect parse("join 祭") == :join("祭")

@@ -29,12 +29,13 @@ test "any blank does just what a space does, anywhere in any line" {
     " look ",
     " crew ",
     " book turn ",
-    " book x ",
     " help ",
     " quit ",
     " don ka ",
   )
-  expect parse(line.replace(" ", spacing([each(0..25)]))) == parse(line)
+  blank = spacing([each(0..25)])
+  expect parse(line.replace(" ", blank)) == parse(line)
+  expect parse(" book x ".replace(" ", blank)) fails :unknown_topic
 }
 
 // Every control character is in this range.
@@ -42,16 +43,18 @@ test "a name is taken unless it has a control character that isn't a blank" {
   code = each(0..256)
   is_refused = code is 0..=8 | 0x0e..=0x1f | 0x7f..=0x84 | 0x86..=0x9f
   (start, end) = each(("", "heron"), ("he", "ron"), ("heron", ""), ("", ""))
-  expect (parse("join {start}{Char(u8(code))}{end}") is :join(_)) == not is_refused
+  line = "join {start}{Char(u8(code))}{end}"
+  if is_refused { expect parse(line) fails :bad_name } else { expect parse(line) is :join(_) }
 }
 
 test parse {
-  "book slope"      => :book(Topic.slope)
-  "book turn"       => :book(Topic.turn)
-  "book tower"      => :book(Topic.tilt)
-  "book wind"       => :book(Topic.wind)
-  "book crowd"      => :book(Topic.crowd)
-  "book tilt"       => :unknown_topic
-  "book left"       => :unknown_topic
-  "book slope turn" => :unknown_topic
+  "book slope" => :book(Topic.slope)
+  "book turn"  => :book(Topic.turn)
+  "book tower" => :book(Topic.tilt)
+  "book wind"  => :book(Topic.wind)
+  "book crowd" => :book(Topic.crowd)
 }
+
+expect parse("book tilt") fails :unknown_topic
+expect parse("book left") fails :unknown_topic
+expect parse("book slope turn") fails :unknown_topic

@@ -1,7 +1,8 @@
 // What the server says to one player alone: the rules, and why a line was refused.
+import ./bad_line { BadLine }
 import ./narration { stroke_weights }
 import ./parade { Refusal }
-import ./phrase { BadPhrase, max_strokes }
+import ./phrase { max_strokes }
 import ./words
 
 pub const how_to_join: Text =
@@ -40,22 +41,11 @@ pub fn rules(turn_length: Duration) -> Text {
     """
 }
 
-pub const too_long: Text = "That line is too long. Nobody heard it.\n"
-
-pub const not_utf8: Text =
-  "That line isn't UTF-8, so nobody heard it. Try again in plain letters.\n"
-
-pub const bad_name: Text =
-  "That name has a control character, perhaps from an arrow key. Type it again.\n"
-
 pub const new_float: Text = """
   This float is new. If your friends are already aboard, then the names differ:
   quit and try again, in plain letters.
 
   """
-
-pub const unknown_topic: Text =
-  "Type book by itself, or with one topic: slope, turn, tower, wind or crowd.\n"
 
 pub const gave_way: Text =
   "The town filled up before you joined a float, so you make way. Try again later.\n"
@@ -65,8 +55,16 @@ pub const hurry: Text = "> Only a quarter of your turn is left. Play, or an appr
 pub const out_of_time: Text =
   "Your time ran out, so an apprentice takes your sticks. You may connect again.\n"
 
-pub fn bad_phrase(problem: BadPhrase) -> Text {
+pub const already_aboard: Text = "You're already on a float.\n"
+
+pub fn bad_line(problem: BadLine, is_aboard: Bool) -> Text {
   match problem {
+    :too_long => "That line is too long. Nobody heard it.\n"
+    :not_utf8 => "That line isn't UTF-8, so nobody heard it. Try again in plain letters.\n"
+    :bad_name if is_aboard => already_aboard
+    :bad_name => "That name has a control character, perhaps from an arrow key. Type it again.\n"
+    :unknown_topic => "Type book by itself, or with one topic: slope, turn, tower, wind or crowd.\n"
+      + if is_aboard { "" } else { how_to_join }
     :unknown_syllable => "A drum can only say don, doko and ka. Nobody heard that. Try help.\n"
     :no_strokes | :too_many_strokes =>
       "A phrase has 1 to {max_strokes} syllables. Nobody heard that.\n"

@@ -25,6 +25,8 @@ expect rules(3m).lines()[11..] == [
 
 expect rules(599s).lines().all(line => line.size <= 80)
 
-expect bad_phrase(:too_many_strokes) == "A phrase has 1 to 4 syllables. Nobody heard that.\n"
+expect bad_line(:too_many_strokes, is_aboard: true)
+  == "A phrase has 1 to 4 syllables. Nobody heard that.\n"
+
 expect refused(:already_moving) == "The float is already moving.\n"
 expect refused(:not_moving) == "The float is resting, and so are the drums. Type go to start.\n"

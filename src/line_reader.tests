@@ -1,10 +1,13 @@
+type Line = typed(Text) | bad(BadLine)
+
 // Hands `sent` over as a connection does, in pieces that stop at each LF.
 fn lines_in(sent: [u8], piece_size: Int) -> List<Line> {
   var reader = LineReader.new(), lines = List<Line>(), at = 0
   while at < sent.size {
     rest = sent[at..]
     piece = rest.first_items(min(piece_size, rest.find_or_end('\n') + 1))
-    if reader.add(piece) is some(line) { lines.push(line) }
+    ended = reader.add(piece).map(text => Line.typed(text)) catch problem { Line.bad(problem) }
+    if ended is some(line) { lines.push(line) }
     at += piece.size
   }
 
@@ -14,19 +17,19 @@ fn lines_in(sent: [u8], piece_size: Int) -> List<Line> {
 test "a line has up to 256 bytes besides its ending, and leaves nothing behind for the next" {
   size = each(0, 1, 255, 256, 257, 258, 259, 1000)
   typed = each("x", "\r").repeat(max(size - 1, 0)) + "x".repeat(min(size, 1))
-  expected: Line = if size <= 256 { :typed(typed) } else { :too_long }
+  expected: Line = if size <= 256 { :typed(typed) } else { :bad(:too_long) }
   expect lines_in("{typed}{each("\n", "\r\n")}祭\nhalf", each(1, 2, 7, 2000))
     == [expected, :typed("祭")]
 }
 
-expect lines_in(concat(["caf", [0xe9], "\n"]), 2) == [:not_utf8]
+expect lines_in(concat(["caf", [0xe9], "\n"]), 2) == [:bad(:not_utf8)]
 
 // An option can be any byte, even CR or LF.
 test "any of telnet's requests is dropped from the start of a line, but counts toward its size" {
   request: List<u8> = [0xff, u8(each(0xfb..=0xfe)), u8(each(0..256))]
   for (count, size) in [(1, 0), (2, 4), (1, 253), (1, 254), (85, 1), (86, 0), (200, 4)] {
     typed = "x".repeat(size)
-    expected: Line = if 3 * count + size <= 256 { :typed(typed) } else { :too_long }
+    expected: Line = if 3 * count + size <= 256 { :typed(typed) } else { :bad(:too_long) }
     line = concat([List.filled(count, request).join([]), typed])
     for piece_size in [2, 2000] {
       expect lines_in(concat([line, "\n", line, "\r\n"]), piece_size) == [expected, expected]
@@ -36,6 +39,9 @@ test "any of telnet's requests is dropped from the start of a line, but counts t
 
 test "nothing else that has an FF is taken for a request" {
   verb = u8(each(0..256))
-  if verb is not 0xfb..=0xfe { expect lines_in([0xff, verb, 'x', '\n'], 1)[0] == :not_utf8 }
-  expect lines_in([' ', 0xff, verb, 'x', '\n'], 1)[0] == :not_utf8
+  if verb is not 0xfb..=0xfe {
+    expect lines_in([0xff, verb, 'x', '\n'], 1)[0] == :bad(:not_utf8)
+  }
+
+  expect lines_in([' ', 0xff, verb, 'x', '\n'], 1)[0] == :bad(:not_utf8)
 }

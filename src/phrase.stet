@@ -1,4 +1,5 @@
 // What a drummer can play, and how much it weighs.
+import ./bad_line { BadLine }
 
 pub const max_strokes = 4
 pub const max_weight = 12  // A phrase can have any weight from 1 to this.
@@ -12,17 +13,15 @@ pub table Stroke | weight: Int {
 // A phrase keeps none of the text that it was typed as, so spacing and spelling can't carry chat.
 pub data Phrase { strokes: List<Stroke> } where 1 <= strokes.size <= max_strokes
 
-pub type BadPhrase = no_strokes | too_many_strokes | unknown_syllable
-
 // Reads syllables in either case, with spaces between them.
-pub fn parse(line: Str) -> Phrase fails BadPhrase {
+pub fn parse(line: Str) -> Phrase fails BadLine {
   var strokes = List<Stroke>()
   for word in line.lower_ascii().words() {
-    strokes.push(Stroke.from_name(word) else fail BadPhrase.unknown_syllable)
+    strokes.push(Stroke.from_name(word) else fail BadLine.unknown_syllable)
   }
 
-  if strokes.is_empty() { fail BadPhrase.no_strokes }
-  if strokes.size > max_strokes { fail BadPhrase.too_many_strokes }
+  if strokes.is_empty() { fail BadLine.no_strokes }
+  if strokes.size > max_strokes { fail BadLine.too_many_strokes }
   Phrase { strokes }
 }
 

@@ -1,11 +1,12 @@
 // Handles one connection. Only this task writes to its socket, so a slow reader delays nobody else.
+// People make typos, so a bad line is explained, and the connection stays open.
 import net
 import shared_state
 import tasks
 import server/listener { Connection }
 import ./command { Command }
 import ./help
-import ./line_reader { Line, LineReader, max_line_size }
+import ./line_reader { LineReader, max_line_size }
 import ./town { Seat, Shared }
 
 pub const options: listener.Options = listener.Options {
@@ -40,11 +41,14 @@ fn board(edit connection: Connection) -> Rider? {
   loop {
     // The listener counts a caller as quiet until their input is taken, so don't wait for a line.
     connection.mark_idle()
-    line = reader.add(read_piece(edit connection)) else continue
-    match understand(edit connection, line) {
+    piece = read_piece(edit connection)
+    typed = command.parse(reader.add(piece) else continue) catch problem {
+      connection.send(help.bad_line(problem, is_aboard: false))
+      continue
+    }
+
+    match typed {
       :join("") | :go | :play(_) | :look | :crew | :book(_) => connection.send(help.how_to_join)
-      :unknown_topic => connection.send(help.unknown_topic + help.how_to_join)
-      :bad_name => connection.send(help.bad_name)
       :join(float) => {
         seat = shared_state.change(Shared, (town, tx) => town.join(edit tx, float)) catch e {
           connection.send(help.refused(e))
@@ -69,8 +73,11 @@ fn ride(edit connection: Connection, seat: Seat) {
 
     connection.mark_idle()
     piece = read_piece_or_wake(edit connection, seat) else continue
-    line = reader.add(piece) else continue
-    typed = understand(edit connection, line)
+    typed = command.parse(reader.add(piece) else continue) catch problem {
+      connection.send(help.bad_line(problem, is_aboard: true))
+      continue
+    }
+
     if typed is :quit { return }
     connection.send(obey(typed, seat) catch e { help.refused(e) })
   }
@@ -92,8 +99,7 @@ fn obey(typed: Command, seat: Seat) -> Text {
     :look => shared_state.change(Shared, (town, tx) => town.look(edit tx, seat))
     :crew => shared_state.change(Shared, (town, tx) => town.call_roll(edit tx, seat))
     :book(topic) => shared_state.change(Shared, (town, tx) => town.read_book(edit tx, seat, topic))
-    :unknown_topic => return help.unknown_topic
-    :join(_) | :bad_name => return "You're already on a float.\n"
+    :join(_) => return help.already_aboard
     :help => return rules()
     :quit | :nothing => {}
   }
@@ -122,20 +128,6 @@ fn read_piece_or_wake(edit connection: Connection, seat: Seat) -> List<u8>? {
   }
 
   concat([try line, if connection.had_crlf { "\r\n" } else { "\n" }])
-}
-
-// People make typos, so a bad line is explained, and the connection stays open.
-fn understand(edit connection: Connection, line: Line) -> Command {
-  match line {
-    :too_long => connection.send(help.too_long)
-    :not_utf8 => connection.send(help.not_utf8)
-    :typed(text) => return command.parse(text) catch problem {
-      connection.send(help.bad_phrase(problem))
-      :nothing
-    }
-  }
-
-  :nothing
 }
 
 // The listener calls this whenever a connection ends, unless handle_connection returned normally.
