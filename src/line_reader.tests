@@ -1,16 +1,33 @@
 type Line = typed(Text) | bad(BadLine)
 
 // Hands `sent` over as a connection does, in pieces that stop at each LF.
-fn lines_in(sent: [u8], piece_size: Int) -> List<Line> {
-  var reader = LineReader.new(), lines = List<Line>(), at = 0
+fn pieces_of(sent: [u8], piece_size: Int, finds_crlf: Bool) -> List<Piece> {
+  var pieces = List<Piece>(), at = 0
   while at < sent.size {
     rest = sent[at..]
-    piece = rest.first_items(min(piece_size, rest.find_or_end('\n') + 1))
-    ended = reader.add(piece).map(text => Line.typed(text)) catch problem { Line.bad(problem) }
-    if ended is some(line) { lines.push(line) }
-    at += piece.size
+    taken = rest.first_items(min(piece_size, rest.find_or_end('\n') + 1))
+    at += taken.size
+    if finds_crlf and taken.strip_suffix("\r\n") is some(bytes) {
+      pieces.push(Piece { bytes, ending: :crlf })
+    } else if taken.strip_suffix("\n") is some(bytes) {
+      pieces.push(Piece { bytes, ending: :lf })
+    } else {
+      pieces.push(Piece { bytes: taken, ending: none })
+    }
   }
 
+  pieces
+}
+
+fn lines_from(pieces: [Piece]) -> List<Line> {
+  var reader = LineReader.new()
+  pieces.filter_map(piece => Line.typed(try reader.add(piece)) catch problem { Line.bad(problem) })
+}
+
+// It mustn't matter whether a CR comes as the last of the bytes, or as part of the ending.
+fn lines_in(sent: [u8], piece_size: Int) -> List<Line> {
+  lines = lines_from(pieces_of(sent, piece_size, finds_crlf: false))
+  expect lines_from(pieces_of(sent, piece_size, finds_crlf: true)) == lines
   lines
 }
 
@@ -23,6 +40,7 @@ test "a line has up to 256 bytes besides its ending, and leaves nothing behind f
 }
 
 expect lines_in(concat(["caf", [0xe9], "\n"]), 2) == [:bad(:not_utf8)]
+expect lines_in("x\r\r\n", 2000) == [:typed("x\r")]
 
 // An option can be any byte, even CR or LF.
 test "any of telnet's requests is dropped from the start of a line, but counts toward its size" {

@@ -6,7 +6,7 @@ import tasks
 import server/listener { Connection }
 import ./command { Command }
 import ./help
-import ./line_reader { LineReader, max_line_size }
+import ./line_reader { LineReader, Piece, max_line_size }
 import ./town { Seat, Shared }
 
 pub const options: listener.Options = listener.Options {
@@ -112,13 +112,20 @@ fn rules() -> Text {
 }
 
 // Waits for input, and takes what has arrived, up to and including the first LF.
-fn read_piece(edit connection: Connection) -> List<u8> {
+fn read_piece(edit connection: Connection) -> Piece {
   if connection.buffered().is_empty() { connection.fill_buffer() }
-  connection.read_some(connection.buffered().find_or_end('\n') + 1)
+  var bytes = connection.read_some(connection.buffered().find_or_end('\n') + 1)
+  if not bytes.ends_with("\n") { return Piece { bytes, ending: none } }
+  _ = bytes.pop()
+  Piece { bytes, ending: :lf }
 }
 
 // Returns none if there's output to send first.
-fn read_piece_or_wake(edit connection: Connection, seat: Seat) -> List<u8>? {
+//
+// This waits for a whole line, and not just for input, because the listener then counts the hour
+// from what was last typed, lets other tasks run during a burst of lines, and lets a line be
+// finished at a shutdown. A line that's too long is taken as it arrives.
+fn read_piece_or_wake(edit connection: Connection, seat: Seat) -> Piece? {
   line = connection.read_line_or(
     max_line_size,
     town.output_added_for(seat.drummer),
@@ -127,7 +134,7 @@ fn read_piece_or_wake(edit connection: Connection, seat: Seat) -> List<u8>? {
     return read_piece(edit connection)
   }
 
-  concat([try line, if connection.had_crlf { "\r\n" } else { "\n" }])
+  Piece { bytes: try line, ending: if connection.had_crlf { :crlf } else { :lf } }
 }
 
 // The listener calls this whenever a connection ends, unless handle_connection returned normally.
