@@ -71,10 +71,11 @@ pub fn bad_line(problem: BadLine, is_aboard: Bool) -> Text {
   }
 }
 
+pub const busy: Text = "That float is busy. Try again in a few seconds.\n"
+
 pub table refused(refusal: Refusal) -> Str {
   :float_is_full   => "That float already has five drummers. Try another name.\n"
   :full_and_moving => "That float is full and moving. If you dropped off, join again after the corner.\n"
-  :float_is_busy   => "That float is busy. Try again in a few seconds.\n"
   :too_few         => "The haulers won't pull until there are three drummers.\n"
   :already_moving  => "The float is already moving.\n"
   :not_moving      => "The float is resting, and so are the drums. Type go to start.\n"

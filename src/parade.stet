@@ -40,7 +40,6 @@ pub data Letter { to: DrummerId, notice: Notice }
 pub type Refusal =
   | float_is_full
   | full_and_moving
-  | float_is_busy
   | too_few
   | already_moving
   | not_moving
@@ -128,6 +127,12 @@ fn Parade.watchers(self) -> List<Place> {
   if @stretch is some(stretch) { copy Place.all[stretch.parts.size..@crew.size] } else { [] }
 }
 
+pub fn Parade.check_room(self) fails Refusal {
+  if @crew.size >= max_crew {
+    fail if @stretch is none { Refusal.float_is_full } else { Refusal.full_and_moving }
+  }
+}
+
 // Someone who joins a moving float watches, and isn't announced until it rests.
 pub fn Parade.join(edit self, drummer: DrummerId) -> List<Letter> fails Refusal {
   require not @crew.has(drummer)
@@ -140,10 +145,7 @@ pub fn Parade.join(edit self, drummer: DrummerId) -> List<Letter> fails Refusal 
   // Nobody is sent to another name while a place is about to come free.
   claim if fails :float_is_full { @crew.all(member => @is_aboard(member)) }
 
-  if @crew.size >= max_crew {
-    fail if @stretch is none { Refusal.float_is_full } else { Refusal.full_and_moving }
-  }
-
+  @check_room()
   var letters = List<Letter>()
   if @stretch is none {
     letters += @tell_all(:joined(Place.all[@crew.size]))

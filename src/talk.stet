@@ -5,8 +5,10 @@ import shared_state
 import tasks
 import server/listener { Connection }
 import ./command { Command }
+import ./float { Busy }
 import ./help
 import ./line_reader { LineReader, Piece, max_line_size }
+import ./parade { Refusal }
 import ./town { Seat, Shared }
 
 pub const options: listener.Options = listener.Options {
@@ -51,7 +53,11 @@ fn board(edit connection: Connection) -> Rider? {
       :join("") | :go | :play(_) | :look | :crew | :book(_) => connection.send(help.how_to_join)
       :join(float) => {
         seat = shared_state.change(Shared, (town, tx) => town.join(edit tx, float)) catch e {
-          connection.send(help.refused(e))
+          match e {
+            Refusal(refusal) => connection.send(help.refused(refusal))
+            Busy(_) => connection.send(help.busy)
+          }
+
           continue
         }
 

@@ -1,12 +1,11 @@
 // The state that all connections share: every float, and what each drummer has yet to be sent.
 import shared_state { SharedState, Table, Tx, Visitor }
 import tasks
+import ./float { Float }
 import ./help
-import ./join_limit { JoinLimit }
 import ./narration
-import ./parade { DrummerId, Letter, Parade, Refusal }
+import ./parade { DrummerId, Letter, Parade }
 import ./phrase { Phrase }
-import ./place { max_crew }
 import ./street { Topic }
 import ./turn_clock { TurnClock }
 
@@ -22,8 +21,7 @@ pub shared port Shared = SharedState<Town>
 
 // A float lasts only while someone is on it, so the limit on connections bounds every table.
 pub type Town {
-  floats: Table<Text, Parade> = Table(),
-  join_limits: Table<Text, JoinLimit> = Table(),
+  floats: Table<Text, Float> = Table(),
   outboxes: Table<DrummerId, Outbox> = Table(),
   clock: TurnClock,
   next_id: Int = 0,
@@ -31,7 +29,6 @@ pub type Town {
 
 fn Town.visit_tables(edit self, edit visitor: Visitor) {
   @floats.visit(edit visitor)
-  @join_limits.visit(edit visitor)
   @outboxes.visit(edit visitor)
   @clock.visit_tables(edit visitor)
 }
@@ -44,15 +41,10 @@ pub fn Town.turn_length(self) -> Duration { @clock.turn_length }
 
 pub fn Town.join(edit self, edit tx: Tx, float: Str) -> Seat {
   is_new = not @floats.has(float)
-  edit parade = @floats.get_or_insert(float, Parade.new())
-  edit limit = @join_limits.get_or_insert(float, JoinLimit.new())
-
-  // A full float gives its own refusal, and that join mustn't count.
-  has_room = parade.crew.size < max_crew
-  if has_room and not limit.admit(Clock.monotonic()) { fail Refusal.float_is_busy }
+  if is_new { @floats.put(float, Float.new()) }
 
   drummer = DrummerId(@next_id)
-  letters = parade.join(drummer)
+  letters = @floats.at_to_edit(float).join(drummer, Clock.monotonic())
   @next_id += 1
   @outboxes.put(drummer, Outbox {})
   @deliver(edit tx, letters)
@@ -63,7 +55,7 @@ pub fn Town.join(edit self, edit tx: Tx, float: Str) -> Seat {
 // A drummer who runs out of time is off the float a little before their connection ends. Any move
 // that it makes in between is ignored.
 fn Town.is_aboard(self, seat: Seat) -> Bool {
-  @floats.get(seat.float) is some(parade) and parade.is_aboard(seat.drummer)
+  @floats.get(seat.float) is some(float) and float.parade.is_aboard(seat.drummer)
 }
 
 // A cleanup may run twice, so it's safe to leave a seat again.
@@ -74,7 +66,7 @@ pub fn Town.leave(edit self, edit tx: Tx, seat: Seat) {
 
 fn Town.unseat(edit self, edit tx: Tx, seat: Seat) {
   if not @is_aboard(seat) { return }
-  letters = @floats.at_to_edit(seat.float).leave(seat.drummer)
+  letters = @floats.at_to_edit(seat.float).parade.leave(seat.drummer)
   @follow_move(edit tx, seat.float, letters)
 }
 
@@ -82,32 +74,32 @@ pub fn Town.go(edit self, edit tx: Tx, seat: Seat, seed: u64) {
   claim before Parade.go(_, passed) { passed == seed }
 
   if not @is_aboard(seat) { return }
-  letters = @floats.at_to_edit(seat.float).go(seed)
+  letters = @floats.at_to_edit(seat.float).parade.go(seed)
   @follow_move(edit tx, seat.float, letters)
 }
 
 pub fn Town.play(edit self, edit tx: Tx, seat: Seat, phrase: Phrase) {
   if not @is_aboard(seat) { return }
-  letters = @floats.at_to_edit(seat.float).play(seat.drummer, phrase)
+  letters = @floats.at_to_edit(seat.float).parade.play(seat.drummer, phrase)
   @follow_move(edit tx, seat.float, letters)
 }
 
 pub fn Town.look(edit self, edit tx: Tx, seat: Seat) {
   if not @is_aboard(seat) { return }
-  letters = @floats.at(seat.float).look(seat.drummer)
+  letters = @floats.at(seat.float).parade.look(seat.drummer)
   @deliver(edit tx, letters)
 }
 
 pub fn Town.call_roll(edit self, edit tx: Tx, seat: Seat) {
   if not @is_aboard(seat) { return }
-  letters = @floats.at(seat.float).call_roll(seat.drummer)
+  letters = @floats.at(seat.float).parade.call_roll(seat.drummer)
   @deliver(edit tx, letters)
 }
 
 // Going by the outbox means that an entry never gets ahead of the reveal that it came from.
 pub fn Town.read_book(edit self, edit tx: Tx, seat: Seat, topic: Topic?) {
   if not @is_aboard(seat) { return }
-  letters = @floats.at(seat.float).read_book(seat.drummer, topic)
+  letters = @floats.at(seat.float).parade.read_book(seat.drummer, topic)
   @deliver(edit tx, letters)
 }
 
@@ -144,12 +136,9 @@ fn Town.ring_alarm(edit self, edit tx: Tx) -> Bool {
 // If nobody is, they reach the corner, where the leavers climb down and so empty the float.
 fn Town.follow_move(edit self, edit tx: Tx, float: Str, letters: [Letter]) {
   @deliver(edit tx, letters)
-  while @floats.at_to_edit(float).stand_in() is some(more) { @deliver(edit tx, more) }
-  @clock.follow(float, @floats.at(float).whose_turn(), Clock.monotonic())
-  if @floats.at(float).crew.is_empty() {
-    @floats.remove(float)
-    @join_limits.remove(float)
-  }
+  while @floats.at_to_edit(float).parade.stand_in() is some(more) { @deliver(edit tx, more) }
+  @clock.follow(float, @floats.at(float).parade.whose_turn(), Clock.monotonic())
+  if @floats.at(float).parade.crew.is_empty() { @floats.remove(float) }
 }
 
 fn Town.deliver(edit self, edit tx: Tx, letters: [Letter]) {

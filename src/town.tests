@@ -1,4 +1,6 @@
 import random
+import ./float { Busy }
+import ./parade { Refusal }
 import ./phrase { parse }
 import ./route { Progress }
 import ./street { Clue }
@@ -25,10 +27,10 @@ test "a float goes when its last drummer does, and leaving twice does no harm" {
   second = town.join(edit tx, "heron")
   town.leave(edit tx, first)
   town.leave(edit tx, first)
-  expect town.floats.at("heron").crew == [second.drummer]
+  expect town.floats.at("heron").parade.crew == [second.drummer]
 
   town.leave(edit tx, second)
-  expect town.floats.is_empty() and town.outboxes.is_empty() and town.join_limits.is_empty()
+  expect town.floats.is_empty() and town.outboxes.is_empty()
 }
 
 test "a moving float is forgotten as soon as everyone has left it, in any order" {
@@ -41,7 +43,7 @@ test "a moving float is forgotten as soon as everyone has left it, in any order"
     town.leave(edit tx, seats.remove(each(0..seats.size)))
   }
 
-  expect town.floats.is_empty() and town.outboxes.is_empty() and town.join_limits.is_empty()
+  expect town.floats.is_empty() and town.outboxes.is_empty()
   _ = tasks.sleep(3m)
   expect not town.ring_alarm(edit tx)
 }
@@ -158,7 +160,7 @@ test "an outbox has its drummer's letters, in order, and nobody else's" (
       } else if parade.crew.size == 5 {
         expect town.join(edit tx, name.name) fails :float_is_full
       } else if joins.get(name.name) == 20 {  // No time passes in this test.
-        expect town.join(edit tx, name.name) fails :float_is_busy
+        expect town.join(edit tx, name.name) fails Busy {}
       } else {
         joins.increment(name.name)
         seat = town.join(edit tx, name.name)
@@ -210,10 +212,12 @@ test "whoever joins a float that nobody is aboard is told that it's new, and nob
   }
 }
 
+type JoinAnswer = taken | refused(Refusal) | busy
+
 // The model keeps the time of every join that each float has taken.
 test "a float with room takes a join unless it took 20 in the last five seconds" {
   var town = empty_town(), tx = Tx.for_test(), rng = random.new(each(0..4))
-  var seats = List<Seat>(), taken = List<(Text, MonotonicTime)>(), answers = List<Refusal?>()
+  var seats = List<Seat>(), taken = List<(Text, MonotonicTime)>(), answers = List<JoinAnswer>()
   for _ in 0..2000 {
     _ = tasks.sleep(if rng.below(200) == 0 { 4s } else { 25ms * rng.below(3) })
     float = Name.all[rng.below(2)].name
@@ -226,25 +230,31 @@ test "a float with room takes a join unless it took 20 in the last five seconds"
 
     now = Clock.monotonic()
     recent = taken.count(join => join.0 == float and now - join.1 < 5s)
-    expected: Refusal? = if aboard == 5 {
-      :float_is_full
+    expected: JoinAnswer = if aboard == 5 {
+      :refused(:float_is_full)
     } else if recent == 20 {
-      :float_is_busy
+      :busy
     } else {
-      none
+      :taken
     }
 
     for seat in seats { _ = town.take_outbox(seat.drummer) }
-    before = copy town.floats.get(float)
+    before = copy town.floats.get(float)?.parade
 
-    var refusal: Refusal? = none
-    seats.push(town.join(edit tx, float)) catch e { refusal = e }
-    expect refusal == expected and town.outboxes.size() == seats.size
-    answers.push_unique(refusal)
-    if refusal is none {
+    var answer = JoinAnswer.taken
+    seats.push(town.join(edit tx, float)) catch e {
+      answer = match e {
+        Refusal(refusal) => :refused(refusal)
+        Busy(_) => :busy
+      }
+    }
+
+    expect answer == expected and town.outboxes.size() == seats.size
+    answers.push_unique(answer)
+    if answer is :taken {
       taken.push((float, now))
     } else {
-      expect town.floats.get(float) == before
+      expect town.floats.get(float)?.parade == before
       expect not seats.any(seat => town.has_output(seat.drummer))
     }
   }
@@ -262,15 +272,15 @@ test "a float keeps its lanterns while anyone is aboard, and starts afresh after
     })
   }
 
-  spilled = town.floats.at("heron").progress
+  spilled = town.floats.at("heron").parade.progress
   expect spilled.corner == 1 and spilled.lanterns < 40
   latecomer = town.join(edit tx, "heron")
   for seat in seats { town.leave(edit tx, seat) }
-  expect town.floats.at("heron").progress == spilled
+  expect town.floats.at("heron").parade.progress == spilled
 
   town.leave(edit tx, latecomer)
   _ = town.join(edit tx, "heron")
-  expect town.floats.at("heron").progress == Progress { corner: 0, lanterns: 40 }
+  expect town.floats.at("heron").parade.progress == Progress { corner: 0, lanterns: 40 }
 }
 
 test "a drummer who has run out of time can't act on their float, or on the next of its name" {
@@ -288,7 +298,7 @@ test "a drummer who has run out of time can't act on their float, or on the next
     for _ in 0..each(0, 3) { _ = town.join(edit tx, "heron") }
   }
 
-  before = copy town.floats.get("heron")
+  before = copy town.floats.get("heron")?.parade
   town.play(edit tx, seats[late], Phrase { strokes: [:don] })
   town.go(edit tx, seats[late], 2)
   town.look(edit tx, seats[late])
@@ -298,12 +308,12 @@ test "a drummer who has run out of time can't act on their float, or on the next
   expect outbox.is_last and outbox.text.ends_with(help.out_of_time)
 
   town.leave(edit tx, seats[late])
-  expect town.floats.get("heron") == before and not town.outboxes.has(seats[late].drummer)
+  expect town.floats.get("heron")?.parade == before and not town.outboxes.has(seats[late].drummer)
 }
 
 // Starts a stretch of three drummers, with a seed that deals these clues in the order of play.
 fn Town.set_off_on(edit self, edit tx: Tx, seat: Seat, clues: [Clue]) {
-  corner = @floats.at(seat.float).progress.corner % 8
+  corner = @floats.at(seat.float).parade.progress.corner % 8
   for seed in 0..10_000 {
     var rng = random.new(seed)
     dealt = stretch.deal(3, corner, edit rng)
