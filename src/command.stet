@@ -5,16 +5,10 @@ import ./phrase { Phrase }
 import ./street { Topic }
 import ./words
 
-pub type Command =
-  | join(float: Text)
-  | go
-  | play(Phrase)
-  | look
-  | crew
-  | book(Topic?)
-  | help
-  | quit
-  | nothing
+pub type Command = join(float: Text) | go | play(Phrase) | ask(Question) | help | quit | nothing
+
+// A question changes nothing on a float, and only its asker gets the answer.
+pub type Question = look | crew | book(Topic?)
 
 // Any line that isn't a command is meant as a phrase.
 pub fn parse(typed: Str) -> Command fails BadLine {
@@ -24,10 +18,10 @@ pub fn parse(typed: Str) -> Command fails BadLine {
     ["join", ..] if line.chars.any(c => unicode.category(c) is :control) => fail BadLine.bad_name
     ["join", ..] => :join(unicode.name_key(line["join".size..]))
     ["go"] => :go
-    ["look"] => :look
-    ["crew"] => :crew
-    ["book"] => :book(none)
-    ["book", name] if topic_named(name) is some(topic) => :book(topic)
+    ["look"] => :ask(:look)
+    ["crew"] => :ask(:crew)
+    ["book"] => :ask(:book(none))
+    ["book", name] if topic_named(name) is some(topic) => :ask(:book(topic))
     ["book", ..] => fail BadLine.unknown_topic
     ["help"] | ["?"] => :help
     ["quit"] => :quit
@@ -44,11 +38,11 @@ expect parse("join 祭") == :join("祭")
 expect parse("join the night herons of eel market 2") == :join("the night herons of eel market 2")
 expect parse("join") == :join("")
 expect parse("GO") == :go
-expect parse("Look") == :look
-expect parse(" CREW ") == :crew
+expect parse("Look") == :ask(:look)
+expect parse(" CREW ") == :ask(:crew)
 expect parse("crew all") fails :unknown_syllable
-expect parse("book") == :book(none)
-expect parse(" BOOK\tTower ") == :book(Topic.tilt)
+expect parse("book") == :ask(:book(none))
+expect parse(" BOOK\tTower ") == :ask(:book(Topic.tilt))
 expect parse("?") == :help
 expect parse(" \t") == :nothing
 expect parse("don ka") == :play(Phrase { strokes: [:don, :ka] })

@@ -48,11 +48,11 @@ test "a name is taken unless it has a control character that isn't a blank" {
 }
 
 test parse {
-  "book slope" => :book(Topic.slope)
-  "book turn"  => :book(Topic.turn)
-  "book tower" => :book(Topic.tilt)
-  "book wind"  => :book(Topic.wind)
-  "book crowd" => :book(Topic.crowd)
+  "book slope" => :ask(:book(Topic.slope))
+  "book turn"  => :ask(:book(Topic.turn))
+  "book tower" => :ask(:book(Topic.tilt))
+  "book wind"  => :ask(:book(Topic.wind))
+  "book crowd" => :ask(:book(Topic.crowd))
 }
 
 expect parse("book tilt") fails :unknown_topic

@@ -50,7 +50,7 @@ fn board(edit connection: Connection) -> Rider? {
     }
 
     match typed {
-      :join("") | :go | :play(_) | :look | :crew | :book(_) => connection.send(help.how_to_join)
+      :join("") | :go | :play(_) | :ask(_) => connection.send(help.how_to_join)
       :join(float) => {
         seat = shared_state.change(Shared, (town, tx) => town.join(edit tx, float)) catch e {
           match e {
@@ -102,9 +102,8 @@ fn obey(typed: Command, seat: Seat) -> Text {
       shared_state.change(Shared, (town, tx) => town.go(edit tx, seat, seed))
     }
     :play(phrase) => shared_state.change(Shared, (town, tx) => town.play(edit tx, seat, phrase))
-    :look => shared_state.change(Shared, (town, tx) => town.look(edit tx, seat))
-    :crew => shared_state.change(Shared, (town, tx) => town.call_roll(edit tx, seat))
-    :book(topic) => shared_state.change(Shared, (town, tx) => town.read_book(edit tx, seat, topic))
+    :ask(question) =>
+      shared_state.change(Shared, (town, tx) => town.answer(edit tx, seat, question))
     :join(_) => return help.already_aboard
     :help => return rules()
     :quit | :nothing => {}

@@ -1,12 +1,12 @@
 // The state that all connections share: every float, and what each drummer has yet to be sent.
 import shared_state { SharedState, Table, Tx, Visitor }
 import tasks
+import ./command { Question }
 import ./float { Float }
 import ./help
 import ./narration
 import ./parade { DrummerId, Letter, Parade }
 import ./phrase { Phrase }
-import ./street { Topic }
 import ./turn_clock { TurnClock }
 
 const max_outbox_size = 64 << 10  // A drummer who falls further behind than this is disconnected.
@@ -84,22 +84,17 @@ pub fn Town.play(edit self, edit tx: Tx, seat: Seat, phrase: Phrase) {
   @follow_move(edit tx, seat.float, letters)
 }
 
-pub fn Town.look(edit self, edit tx: Tx, seat: Seat) {
+// Going by the outbox keeps an answer in step with the other letters. So an entry in the book never
+// gets ahead of the reveal that it came from.
+pub fn Town.answer(edit self, edit tx: Tx, seat: Seat, question: Question) {
   if not @is_aboard(seat) { return }
-  letters = @floats.at(seat.float).parade.look(seat.drummer)
-  @deliver(edit tx, letters)
-}
+  parade = @floats.at(seat.float).parade
+  letters = match question {
+    :look => parade.look(seat.drummer)
+    :crew => parade.call_roll(seat.drummer)
+    :book(topic) => parade.read_book(seat.drummer, topic)
+  }
 
-pub fn Town.call_roll(edit self, edit tx: Tx, seat: Seat) {
-  if not @is_aboard(seat) { return }
-  letters = @floats.at(seat.float).parade.call_roll(seat.drummer)
-  @deliver(edit tx, letters)
-}
-
-// Going by the outbox means that an entry never gets ahead of the reveal that it came from.
-pub fn Town.read_book(edit self, edit tx: Tx, seat: Seat, topic: Topic?) {
-  if not @is_aboard(seat) { return }
-  letters = @floats.at(seat.float).parade.read_book(seat.drummer, topic)
   @deliver(edit tx, letters)
 }
 

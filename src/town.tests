@@ -3,7 +3,7 @@ import ./float { Busy }
 import ./parade { Refusal }
 import ./phrase { parse }
 import ./route { Progress }
-import ./street { Clue }
+import ./street { Clue, Topic }
 import ./stretch
 
 fn empty_town() -> Town { Town { clock: TurnClock.new(3m) } }
@@ -51,7 +51,7 @@ test "a moving float is forgotten as soon as everyone has left it, in any order"
 test "a drummer who never reads is cut off" {
   var town = empty_town(), tx = Tx.for_test()
   seat = town.join(edit tx, "heron")
-  for _ in 0..1000 { town.look(edit tx, seat) }
+  for _ in 0..1000 { town.answer(edit tx, seat, :look) }
   outbox = town.take_outbox(seat.drummer)
   expect outbox.is_last and outbox.text.ends_with("You fell too far behind the parade.\n")
   expect outbox.text.size <= max_outbox_size + 36
@@ -131,15 +131,15 @@ test "an outbox has its drummer's letters, in order, and nobody else's" (
           letters = parade.go(seed) catch _ { [] }
         }
         :look => {
-          town.look(edit tx, seat)
+          town.answer(edit tx, seat, :look)
           letters = parade.look(seat.drummer)
         }
         :crew => {
-          town.call_roll(edit tx, seat)
+          town.answer(edit tx, seat, :crew)
           letters = parade.call_roll(seat.drummer)
         }
         :book(topic) => {
-          town.read_book(edit tx, seat, topic)
+          town.answer(edit tx, seat, :book(topic))
           letters = parade.read_book(seat.drummer, topic)
         }
         :play(phrase) => {
@@ -205,7 +205,7 @@ test "whoever joins a float that nobody is aboard is told that it's new, and nob
     }
 
     for reader, seat in seats {
-      town.look(edit tx, seat)
+      town.answer(edit tx, seat, :look)
       told = town.take_outbox(seat.drummer).text.count("This float is new.")
       expect told == if reader == starter { 1 } else { 0 }
     }
@@ -301,9 +301,9 @@ test "a drummer who has run out of time can't act on their float, or on the next
   before = copy town.floats.get("heron")?.parade
   town.play(edit tx, seats[late], Phrase { strokes: [:don] })
   town.go(edit tx, seats[late], 2)
-  town.look(edit tx, seats[late])
-  town.call_roll(edit tx, seats[late])
-  town.read_book(edit tx, seats[late], none)
+  town.answer(edit tx, seats[late], :look)
+  town.answer(edit tx, seats[late], :crew)
+  town.answer(edit tx, seats[late], :book(none))
   outbox = town.take_outbox(seats[late].drummer)
   expect outbox.is_last and outbox.text.ends_with(help.out_of_time)
 
@@ -355,7 +355,7 @@ fn each_of(count: Size, reminder: Text) -> List<List<Text>> {
 // Returns what the book says below its heading, or that it has nothing to show.
 fn Town.book_lines(edit self, edit tx: Tx, seat: Seat, topic: Topic? = none) -> List<Text> {
   _ = @take_outbox(seat.drummer)
-  @read_book(edit tx, seat, topic)
+  @answer(edit tx, seat, :book(topic))
   shown = @take_outbox(seat.drummer).text
   shown.lines().filter(line => not line.starts_with("Our phrase book")).map(line => Text(line))
 }
@@ -431,7 +431,7 @@ test "a crew fills its book over four stretches, and is reminded of it" {
   town.play(edit tx, carp, parse(phrase))
   both: List<Text> = [for_phrase("ka", "turn", "right (once)"), second]
   expect town.take_reminders([carp, newcomer]) == [both, both]
-  town.look(edit tx, newcomer)
+  town.answer(edit tx, newcomer, :look)
   watcher = town.join(edit tx, "heron")
   expect town.take_reminders([carp, newcomer, watcher]) == [[], both, both]
 }
@@ -459,6 +459,6 @@ test "a book lasts into the next parade, where old entries fade, and look repeat
   town.play(edit tx, crew[2], parse("ka"))
   both: List<Text> = [for_clue("ka doko | don | don"), for_phrase("ka", "turn", "left (twice)")]
   expect town.take_reminders(crew[2..]) == [both]
-  town.look(edit tx, crew[2])
+  town.answer(edit tx, crew[2], :look)
   expect town.take_reminders(crew[2..]) == [both]
 }
