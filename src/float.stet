@@ -1,6 +1,7 @@
 // All that the town keeps under one float's name.
 import ./join_limit { JoinLimit }
-import ./parade { DrummerId, Letter, Parade, Refusal }
+import ./letter { DrummerId, Letter }
+import ./parade { Parade, Refusal }
 
 // The float has room, but has taken too many joins lately.
 pub data Busy {}

@@ -1,7 +1,8 @@
 // A slow, plain float, written from README.md and NOTES.md, for tests to compare the real one with.
 // It shares the game's types but none of its code, and it's told what was dealt.
 import ./book { Echo, Entry, Section, Tally }
-import ./parade { DrummerId, Notice, Refusal }
+import ./letter { DrummerId, Notice }
+import ./parade { Refusal }
 import ./phrase { Phrase }
 import ./place { Place, Side }
 import ./roll_call { RollCall, Status }

@@ -1,6 +1,6 @@
 // Turns each notice into the lines that a drummer reads.
 import ./book_text
-import ./parade { Notice }
+import ./letter { Notice }
 import ./phrase { Phrase, Stroke, max_strokes }
 import ./picture
 import ./place { Place, min_crew }

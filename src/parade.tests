@@ -3,6 +3,7 @@ import ./model { Deal, Model }
 import ./phrase { Stroke, parse }
 import ./place { CrewSize }
 import ./street { Clue }
+import ./stretch { View }
 
 // Drummer 0 is the Crane, drummer 1 is the Carp, and so on.
 fn crew_of(size: Int) -> Parade {

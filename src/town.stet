@@ -4,8 +4,9 @@ import tasks
 import ./command { Question }
 import ./float { Float }
 import ./help
+import ./letter { DrummerId, Letter }
 import ./narration
-import ./parade { DrummerId, Letter, Parade }
+import ./parade { Parade }
 import ./phrase { Phrase }
 import ./turn_clock { TurnClock }
 

@@ -1,6 +1,6 @@
 // Times the turn of each moving float.
 import shared_state { KeyQueue, Table, Visitor }
-import ./parade { DrummerId }
+import ./letter { DrummerId }
 
 data Turn { drummer: DrummerId, began: MonotonicTime }
 
