@@ -268,21 +268,10 @@ pub fn Parade.play(edit self, drummer: DrummerId, take phrase: Phrase) -> List<L
   var stretch = @stretch else fail Refusal.not_moving
   stretch.play(@place_of(drummer), phrase) catch _ { fail Refusal.out_of_turn }
   heard = @tell_all(hearing(stretch.parts, stretch.plays, @book.value))
-  outcome = stretch.outcome() else {
-    @stretch = stretch
-    return heard + @tell_each(place => prompt(stretch, place))
-  }
+  if stretch.outcome() is some(outcome) { return heard + @turn_corner(outcome, stretch.leavers) }
 
-  before = @progress
-  watchers = @watchers()
-  @progress = before.after_corner(outcome.lean)
-  @stretch = none
-  was_empty = @book.is_empty()
-  @book.edit_value(book => book.record(outcome))
-  corner = Notice.turned(outcome, before, @progress, was_empty and not @book.is_empty())
-  shown = heard + @tell_all(corner) + @announce(watchers)
-  departures = @see_off(stretch.leavers)
-  shown + departures + @tell_all(:resting(@crew.size, @progress))
+  @stretch = stretch
+  heard + @tell_each(place => prompt(stretch, place))
 }
 
 // If it's a leaver's turn, an apprentice plays from their place. Otherwise this returns none. Call
@@ -299,6 +288,40 @@ pub fn Parade.stand_in(edit self) -> List<Letter>? fails nothing {
   leaver = try @whose_turn()
   if @is_aboard(leaver) { return none }
   @play(leaver, apprentice_phrase) catch _ { panic("it's the leaver's turn") }
+}
+
+// Pays for any spill, brings the float to rest and shows everyone the corner.
+fn Parade.turn_corner(edit self, outcome: Outcome, leavers: [Place]) -> List<Letter> {
+  proved require @is_at_last_phrase() and is_complete(outcome)
+  proved require @stretch is some(stretch) and stretch.leavers == leavers
+  claim @book.has_recorded((old self).book.value, outcome, outcome.plays.size - 1)
+  claim @has_shown_corner(old self, outcome, result)
+
+  before = @progress
+  watchers = @watchers()
+  @progress = before.after_corner(outcome.lean)
+  @stretch = none
+  begins_book = write_in(edit @book, outcome)
+  shown = @tell_all(:turned(outcome, before, @progress, begins_book))
+  shown + @reseat(watchers, leavers)
+}
+
+// Returns true if these are the book's first entries.
+fn write_in(edit book: Frozen<Book>, outcome: Outcome) -> Bool {
+  proved require is_complete(outcome)
+
+  was_empty = book.is_empty()
+  book.edit_value(pages => pages.record(outcome))
+  was_empty and not book.is_empty()
+}
+
+// Tells the crew who came and went during the stretch, and how many that leaves aboard.
+fn Parade.reseat(edit self, watchers: [Place], leavers: [Place]) -> List<Letter> {
+  proved require @stretch is none
+
+  arrivals = watchers.flat_map(place => @tell_all(:joined(place)))
+  departures = @see_off(leavers)
+  arrivals + departures + @tell_all(:resting(@crew.size, @progress))
 }
 
 // Going from the last place to the first means that no leaver is moved into a gap.
@@ -338,10 +361,6 @@ fn Parade.vacate(edit self, place: Place) -> List<Letter> {
   }
 
   letters
-}
-
-fn Parade.announce(self, watchers: [Place]) -> List<Letter> {
-  watchers.flat_map(place => @tell_all(:joined(place)))
 }
 
 fn Parade.tell_all(self, notice: Notice) -> List<Letter> { @tell_each(_ => notice) }

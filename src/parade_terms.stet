@@ -43,8 +43,7 @@ spec fn Parade.has_taken(self, before: Parade, phrase: Phrase) -> Bool {
   }
 }
 
-// Everyone hears the phrase. Then they're told whose turn it is, or all shown the same corner and
-// told of any watchers and leavers.
+// Everyone hears the phrase. Then they're told whose turn it is, or all shown the same corner.
 spec fn Parade.has_told(self, before: Parade, phrase: Phrase, letters: [Letter]) -> Bool {
   was = before.stretch else return false
   plays = plays_with(was, phrase)
@@ -54,25 +53,33 @@ spec fn Parade.has_told(self, before: Parade, phrase: Phrase, letters: [Letter])
       and @is_round(letters[..size], _ => hearing(now.parts, now.plays, @book.value))
       and @is_round(letters[size..], place => prompt(now, place))
   } else {
-    announced = (2 + size - was.parts.size) * size
-    settled = letters.size - @crew.size
-    announced <= settled
-      and (announced == settled or not was.leavers.is_empty())
+    size < letters.size
       and letters[0].notice is :played(heard, none)
       and heard == plays
-      and letters[size].notice is :turned(outcome, _, _, begins_book)
+      and before.is_round(letters[..size], _ => :played(heard, none))
+      and letters[size].notice is :turned(outcome, _, _, _)
       and reveals(outcome, was, plays)
       and @book.has_recorded(before.book.value, outcome, plays.size - 1)
-      and begins_book == (before.book.is_empty() and not @book.is_empty())
-      and before.is_round(letters[..size], _ => :played(heard, none))
-      and before.is_round(
-        letters[size..2 * size],
-        _ => :turned(outcome, before.progress, @progress, begins_book),
-      )
-      and (every letter in letters[2 * size..announced] { letter.notice is :joined(_) })
-      and are_about_places(letters[announced..settled])
-      and @is_round(letters[settled..], _ => :resting(@crew.size, @progress))
+      and @has_shown_corner(before, outcome, letters[size..])
   }
+}
+
+// Everyone is shown the outcome. Then they're told of any watchers and leavers, and that they rest.
+spec fn Parade.has_shown_corner(self, before: Parade, outcome: Outcome, letters: [Letter]) -> Bool {
+  was = before.stretch else return false
+  size = before.crew.size
+  announced = (1 + size - was.parts.size) * size
+  settled = letters.size - @crew.size
+  begins_book = before.book.is_empty() and not @book.is_empty()
+  announced <= settled
+    and (announced == settled or not was.leavers.is_empty())
+    and before.is_round(
+      letters[..size],
+      _ => :turned(outcome, before.progress, @progress, begins_book),
+    )
+    and (every letter in letters[size..announced] { letter.notice is :joined(_) })
+    and are_about_places(letters[announced..settled])
+    and @is_round(letters[settled..], _ => :resting(@crew.size, @progress))
 }
 
 // The phrases of a stretch, once the drummer whose turn it is has played `phrase`.
@@ -143,6 +150,11 @@ spec fn crew_without(crew: [DrummerId], leavers: [Place], from: Int) -> [Drummer
 
 spec fn are_about_places(letters: [Letter]) -> Bool {
   every letter in letters { letter.notice is :left(_) | :moved(_, _) | :seated(_) }
+}
+
+// Every drummer has played, and each had a topic of their own.
+spec fn is_complete(outcome: Outcome) -> Bool {
+  outcome.plays.size == outcome.parts.size >= 1 and outcome.parts.all_distinct(part => part.topic)
 }
 
 spec fn reveals(outcome: Outcome, stretch: Stretch, plays: [Play]) -> Bool {

@@ -168,6 +168,8 @@ pub fn play_keeps_secrets(
   spec reaches_corner = a.is_at_last_phrase() and a.is_turn_of(actor)
   here = Reply.sent(a.play(actor, phrase)) catch refusal { :refused(refusal) }
   there = Reply.sent(b.play(actor, phrase)) catch refusal { :refused(refusal) }
+  prove reaches_corner or look_alike(a, b, viewer)
+  prove reaches_corner or read_alike(here, there, viewer)
   proof_only(reaches_corner or (read_alike(here, there, viewer) and look_alike(a, b, viewer)))
 }
 
