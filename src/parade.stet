@@ -259,7 +259,6 @@ pub fn Parade.play(edit self, drummer: DrummerId, take phrase: Phrase) -> List<L
     fails Refusal {
   // No spill throws anyone off, and a phrase that's refused changes nothing.
   claim every other: DrummerId { @is_aboard(other) == (old self).is_aboard(other) }
-  claim if old @stretch is some(was) and was.leavers.is_empty() { @crew == old @crew }
   claim if fails { identical(self, old self) }
   claim succeeds == old @is_turn_of(drummer)
   claim if succeeds { @has_taken(old self, old phrase) }

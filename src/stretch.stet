@@ -102,7 +102,8 @@ pub spec fn is_true_of(street: Street, topic: Topic, clue: Clue) -> Bool {
   }
 }
 
-// Two streets look the same to a drummer whose own clue is the same.
+// Two streets look the same to a drummer whose own clue is the same. secrecy.stet shows that for a
+// stretch that's waiting for a phrase. This also covers one that everyone has played.
 pub proof fn a_view_hides_the_other_clues(a: Stretch, b: Stretch, place: Place) {
   require a.parts == b.parts, a.plays == b.plays
   require every part in a.parts {
