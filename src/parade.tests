@@ -1,5 +1,6 @@
 import ./language
 import ./model { Deal, Model }
+import ./moves { Move, let_apprentices_play }
 import ./phrase { Stroke, parse }
 import ./place { CrewSize }
 import ./street { Clue }
@@ -19,13 +20,6 @@ fn Parade.ride(edit self, choose: fn(View) -> Phrase, seed: u64 = 1) {
     :your_turn(view) = letter.notice else panic("it was just found")
     letters = @play(letter.to, choose(view))
   }
-}
-
-// The town does this after each move.
-fn Parade.let_apprentices_play(edit self) -> List<Letter> {
-  var letters = List<Letter>()
-  while @stand_in() is some(more) { letters += more }
-  letters
 }
 
 fn notices_to(drummer: DrummerId, letters: [Letter]) -> List<Notice> {
@@ -96,7 +90,7 @@ test "a drummer who leaves keeps their place until the corner, and then the last
   expect parade.progress.corner == 2
 }
 
-test "a watcher who leaves doesn't halt the float" {
+test "nobody is told when a watcher leaves, and the turn stays where it was" {
   var parade = crew_of(3)
   _ = parade.go(1)
   _ = parade.join(DrummerId(3))
@@ -121,7 +115,7 @@ test "the crew is told of a watcher at the corner, before any leaver climbs down
     is [:played(_, _), :turned(_, _, _, _), :joined(:hare), :resting(4, _)]
 
   _ = deserted.leave(DrummerId(2))
-  expect notices_to(DrummerId(0), deserted.let_apprentices_play()) is [
+  expect notices_to(DrummerId(0), let_apprentices_play(edit deserted)) is [
     :played(_, _),
     :turned(_, _, _, _),
     :joined(:hare),
@@ -173,7 +167,7 @@ test "the crew is told about the book by the first reveal that puts something in
   var parade = crew_of(3)
   _ = parade.go(1)
   for id in 0..2 { _ = parade.leave(DrummerId(id)) }
-  _ = parade.let_apprentices_play()
+  _ = let_apprentices_play(edit parade)
   expect not begins_book(parade.play(DrummerId(2), parse("don"))) and parade.book.is_empty()
 
   for id in 3..5 { _ = parade.join(DrummerId(id)) }
@@ -186,67 +180,60 @@ test "the crew is told about the book by the first reveal that puts something in
 
 type Drummer = Int where 0 <= it < 6
 
-type Step =
-  | come_or_leave(Drummer)
-  | go(seed: u64)
-  | look(Drummer)
-  | play(Drummer, Phrase)
-  | all_play(Phrase)
-
-fn Parade.take_step(edit self, step: Step) -> List<Letter> {
-  match step {
-    :come_or_leave(id) if @is_aboard(DrummerId(id)) => @leave(DrummerId(id))
-    :come_or_leave(id) if @crew.has(DrummerId(id)) => []  // A leaver comes back under a new id.
-    :come_or_leave(id) => @join(DrummerId(id)) catch _ { [] }
-    :go(seed) => @go(seed) catch _ { [] }
-    :look(id) if @is_aboard(DrummerId(id)) => @look(DrummerId(id))
-    :play(id, phrase) if @is_aboard(DrummerId(id)) => @play(DrummerId(id), phrase) catch _ { [] }
-    :look(_) | :play(_, _) => []
-    :all_play(phrase) => {
-      var letters = List<Letter>()
-      for drummer in @crew.filter(each => @is_aboard(each)) {
-        letters += @play(drummer, phrase) catch _ { [] }
-      }
-
-      letters
-    }
-  }
+// Someone who isn't aboard can only join, and a leaver comes back under a new id.
+fn Parade.is_open_to(self, drummer: DrummerId, move: Move) -> Bool {
+  @is_aboard(drummer) or (move is :come_or_leave and not @crew.has(drummer))
 }
 
+// Makes a move, and checks its letters against the clues that drummers were told in this stretch.
+fn follow_clues(
+  edit parade: Parade,
+  edit clues: Map<DrummerId, Clue>,
+  drummer: DrummerId,
+  move: Move,
+) {
+  if not parade.is_open_to(drummer, move) { return }
+  before = copy parade.crew
+  letters = moves.make(edit parade, drummer, move) catch _ { [] }
+
+  // Leavers only climb down after the reveal.
+  turned = letters.any(letter => letter.notice is :turned(_, _, _, _))
+  crew = if turned { before } else { copy parade.crew }
+  for letter in letters {
+    expect crew.has(letter.to)
+    match letter.notice {
+      :told(view, _) | :your_turn(view) => {
+        expect crew[Int(view.place)] == letter.to
+        expect clues.get_or_insert(letter.to, view.clue) == view.clue
+      }
+      :turned(outcome, _, _, _) => {
+        expect outcome.plays.size == clues.size
+        for part in outcome.parts {
+          expect clues.get(crew[Int(part.place)]) == outcome.street.clue(part.topic)
+        }
+
+        expect parade.crew.all(to => letters.has(Letter { to, notice: letter.notice }))
+      }
+      else => {}
+    }
+  }
+
+  if parade.stretch is none { clues.clear() }
+}
+
+// After each run of moves, the whole crew tries a phrase, so that the float gets to its corners.
 test "whoever comes and goes, each clue reaches one drummer, and the whole crew sees it revealed" (
   size: CrewSize,
   seed: u64,
-  steps: List<Step>,
+  rounds: List<(List<(Drummer, Move)>, Phrase)>,
 ) {
   var parade = crew_of(size), clues = Map<DrummerId, Clue>()
-  for step in [Step.go(seed)] + steps {
-    before = copy parade.crew
-    var letters = parade.take_step(step)
-    letters += parade.let_apprentices_play()
-
-    // Leavers only climb down after the reveal.
-    turned = letters.any(letter => letter.notice is :turned(_, _, _, _))
-    crew = if turned { before } else { copy parade.crew }
-    for letter in letters {
-      expect crew.has(letter.to)
-      match letter.notice {
-        :told(view, _) | :your_turn(view) => {
-          expect crew[Int(view.place)] == letter.to
-          expect clues.get_or_insert(letter.to, view.clue) == view.clue
-        }
-        :turned(outcome, _, _, _) => {
-          expect outcome.plays.size == clues.size
-          for part in outcome.parts {
-            expect clues.get(crew[Int(part.place)]) == outcome.street.clue(part.topic)
-          }
-
-          expect parade.crew.all(to => letters.has(Letter { to, notice: letter.notice }))
-        }
-        else => {}
-      }
+  follow_clues(edit parade, edit clues, DrummerId(0), :go(seed))
+  for (run, phrase) in rounds {
+    for (id, move) in run { follow_clues(edit parade, edit clues, DrummerId(id), move) }
+    for drummer in copy parade.crew {
+      follow_clues(edit parade, edit clues, drummer, :play(phrase))
     }
-
-    if parade.stretch is none { clues.clear() }
   }
 }
 
@@ -258,36 +245,25 @@ fn Parade.peek(self) -> Deal {
   Deal { street: outcome.street, topics: outcome.parts.map(part => part.topic) }
 }
 
-type Action = come_or_leave | go(seed: u64) | look | book(Topic?) | crew | play(Phrase)
-
-// Takes one action on both floats, which have to refuse it alike or tell everyone the same.
-fn compare(edit parade: Parade, edit model: Model, drummer: DrummerId, action: Action) {
+// Makes one move on both floats, which have to refuse it alike or tell everyone the same.
+fn compare(edit parade: Parade, edit model: Model, drummer: DrummerId, move: Move) {
   is_aboard = model.is_aboard(drummer)
   expect parade.is_aboard(drummer) == is_aboard
-  if not is_aboard and action is not :come_or_leave { return }
-  if not is_aboard and model.crew.has(drummer) { return }  // A leaver comes back under a new id.
+  if not parade.is_open_to(drummer, move) { return }
 
   var refusal: Refusal? = none, expected_refusal: Refusal? = none
-  var letters = match action {
-    :come_or_leave => if is_aboard { parade.leave(drummer) } else { parade.join(drummer) }
-    :go(seed) => parade.go(seed)
-    :look => parade.look(drummer)
-    :book(topic) => parade.read_book(drummer, topic)
-    :crew => parade.call_roll(drummer)
-    :play(phrase) => parade.play(drummer, phrase)
-  } catch e {
+  letters = moves.make(edit parade, drummer, move) catch e {
     refusal = e
     []
   }
 
-  letters += parade.let_apprentices_play()
-  match action {
+  match move {
     :come_or_leave => if is_aboard { model.leave(drummer) } else { model.join(drummer) }
     :go(_) => model.go(() => parade.peek())
-    :look => model.look(drummer)
-    :book(topic) => model.read_book(drummer, topic)
-    :crew => model.call_roll(drummer)
     :play(phrase) => model.play(drummer, phrase)
+    :ask(:look) => model.look(drummer)
+    :ask(:crew) => model.call_roll(drummer)
+    :ask(:book(topic)) => model.read_book(drummer, topic)
   } catch e {
     expected_refusal = e
   }
@@ -302,14 +278,14 @@ fn compare(edit parade: Parade, edit model: Model, drummer: DrummerId, action: A
 
 test "a float tells each drummer just what the model does" (
   size: CrewSize,
-  actions: List<(Drummer, Action)>,
+  run: List<(Drummer, Move)>,
 ) {
   var parade = Parade.new(), model = Model.new()
   for id in 0..size {
     compare(edit parade, edit model, DrummerId(id), :come_or_leave)
   }
 
-  for (id, action) in actions { compare(edit parade, edit model, DrummerId(id), action) }
+  for (id, move) in run { compare(edit parade, edit model, DrummerId(id), move) }
 }
 
 // Generated lists seldom get past the first corner, so here most steps move the parade on.
@@ -318,19 +294,19 @@ test "a float agrees with the model over many parades, as drummers come and go" 
   for step in 0..1500 {
     anyone = DrummerId(rng.below(6))
     phrase = Phrase { strokes: List.filled_by(rng.between(1, 4), _ => Stroke.all[rng.below(3)]) }
-    (drummer, action) = match rng.below(20) {
-      0 => (anyone, Action.come_or_leave)
-      1..=4 if not model.crew.has(anyone) and model.crew.size < 3 => (anyone, Action.come_or_leave)
-      1..=3 => (anyone, Action.look)
-      4..=8 => (anyone, Action.go(rng.next()))
-      9..=10 => (anyone, Action.play(phrase))
-      else => (model.whose_turn() else anyone, Action.play(phrase))
+    (drummer, move) = match rng.below(20) {
+      0 => (anyone, Move.come_or_leave)
+      1..=4 if not model.crew.has(anyone) and model.crew.size < 3 => (anyone, Move.come_or_leave)
+      1..=3 => (anyone, Move.ask(:look))
+      4..=8 => (anyone, Move.go(rng.next()))
+      9..=10 => (anyone, Move.play(phrase))
+      else => (model.whose_turn() else anyone, Move.play(phrase))
     }
 
     corner = model.progress.corner
-    compare(edit parade, edit model, drummer, action)
-    compare(edit parade, edit model, anyone, :book(Topic.all.get(step % 6)))
-    compare(edit parade, edit model, anyone, :crew)
+    compare(edit parade, edit model, drummer, move)
+    compare(edit parade, edit model, anyone, :ask(:book(Topic.all.get(step % 6))))
+    compare(edit parade, edit model, anyone, :ask(:crew))
     if corner == 7 and model.progress.corner == 8 { shrines += 1 }
   }
 
