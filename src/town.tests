@@ -1,5 +1,6 @@
 import random
 import ./float { Busy }
+import ./moves { Move }
 import ./parade { Refusal }
 import ./phrase { parse }
 import ./route { Progress }
@@ -103,86 +104,102 @@ test "however others come and go, a drummer who reads 1 KB a second is never cut
 
 type Name = heron | moon
 type Player = Int where 0 <= it < 8
-type Step = come_or_leave(Name) | go(seed: u64) | look | crew | book(Topic?) | play(Phrase)
+type Rebuff = refused(Refusal) | busy
 
-// Parade's own claims and tests say what its letters should be. This follows them to the outboxes.
+// Returns the seat, or else why there isn't one.
+fn Town.try_join(edit self, edit tx: Tx, float: Str) -> (Seat?, Rebuff?) {
+  seat = @join(edit tx, float) catch e {
+    return match e {
+      Refusal(refusal) => (none, Rebuff.refused(refusal))
+      Busy(_) => (none, Rebuff.busy)
+    }
+  }
+
+  (seat, none)
+}
+
+fn Town.make_move(edit self, edit tx: Tx, seat: Seat, move: Move) {
+  match move {
+    :come_or_leave => @leave(edit tx, seat)
+    :go(seed) => @go(edit tx, seat, seed)
+    :play(phrase) => @play(edit tx, seat, phrase)
+    :ask(question) => @answer(edit tx, seat, question)
+  } catch _ {}
+}
+
+data ModelFloat { parade: Parade, joins: Int = 0 }
+
+// A plain town, in which no time passes. Parade's own claims and tests say what its letters should
+// be, and this only works out what each drummer is owed.
+type ModelTown { floats: Map<Text, ModelFloat> = Map(), owed: Map<DrummerId, Text> = Map() }
+
+fn ModelTown.rebuff(self, name: Str) -> Rebuff? {
+  float = try @floats.get(name)
+  if float.parade.crew.size == 5 {
+    return :refused(
+      if float.parade.whose_turn() is none { :float_is_full } else { :full_and_moving }
+    )
+  }
+
+  if float.joins == 20 { :busy } else { none }
+}
+
+fn ModelTown.join(edit self, seat: Seat) {
+  is_new = not @floats.has(seat.float)
+  @floats.get_or_insert(seat.float, ModelFloat { parade: Parade.new() }).joins += 1
+  @make_move(seat, :come_or_leave)
+  if is_new { @owe(seat.drummer, help.new_float) }
+}
+
+fn ModelTown.make_move(edit self, seat: Seat, move: Move) {
+  edit float = @floats.get(seat.float) else panic("a seat is on a float")
+  letters = moves.make(edit float.parade, seat.drummer, move) catch _ { [] }
+  if float.parade.crew.is_empty() { @floats.swap_remove(seat.float) }
+  for letter in letters { @owe(letter.to, narration.text(letter.notice, 3m)) }
+}
+
+fn ModelTown.owe(edit self, drummer: DrummerId, text: Str) {
+  @owed.get_or_insert(drummer, "").add(text)
+}
+
+// Returns none if the join is refused, which the town and the model have to agree on.
+fn join_both(edit town: Town, edit tx: Tx, edit model: ModelTown, float: Name) -> Seat? {
+  (seat, rebuff) = town.try_join(edit tx, float.name)
+  expect rebuff == model.rebuff(float.name)
+  model.join(try seat)
+  seat
+}
+
+// Two crews of three set off, and one of them plays a phrase.
+fn opening() -> List<(Player, Name, Move)> {
+  var run = List<(Player, Name, Move)>()
+  for player in 0..6 { run.push((player, Name.all[player % 2], :come_or_leave)) }
+  run + [(0, :heron, :go(1)), (1, :moon, :go(2)), (0, :heron, :play(parse("don")))]
+}
+
+// A move's name is only used by a player who joins.
 test "an outbox has its drummer's letters, in order, and nobody else's" (
-  steps: List<(Player, Step)>,
+  run: List<(Player, Name, Move)>,
 ) {
-  var town = empty_town(), tx = Tx.for_test()
-  var parades = Map<Text, Parade>(), seats = Map<Player, Seat>(), owed = Map<DrummerId, Text>()
-  var joins = Map<Text, Int>(), opening = List<(Player, Step)>()
-  for player in 0..6 { opening.push((player, :come_or_leave(Name.all[player % 2]))) }
-  opening += [(0, :go(1)), (1, :go(2)), (0, :play(Phrase { strokes: [:don] }))]
-
-  for (player, step) in opening + steps {
-    var letters = List<Letter>(), starter: DrummerId? = none
+  var town = empty_town(), tx = Tx.for_test(), model = ModelTown {}, seats = Map<Player, Seat>()
+  for (player, name, move) in opening() + run {
     if seats.get(player) is some(seat) {
-      float = copy seat.float
-      edit parade = parades.get_or_insert(float, Parade.new())
-      match step {
-        :come_or_leave(_) => {
-          town.leave(edit tx, seat)
-          letters = parade.leave(seat.drummer)
-          seats.swap_remove(player)
-        }
-        :go(seed) => {
-          town.go(edit tx, seat, seed) catch _ {}
-          letters = parade.go(seed) catch _ { [] }
-        }
-        :look => {
-          town.answer(edit tx, seat, :look)
-          letters = parade.look(seat.drummer)
-        }
-        :crew => {
-          town.answer(edit tx, seat, :crew)
-          letters = parade.call_roll(seat.drummer)
-        }
-        :book(topic) => {
-          town.answer(edit tx, seat, :book(topic))
-          letters = parade.read_book(seat.drummer, topic)
-        }
-        :play(phrase) => {
-          town.play(edit tx, seat, phrase) catch _ {}
-          letters = parade.play(seat.drummer, phrase) catch _ { [] }
-        }
-      }
+      town.make_move(edit tx, seat, move)
+      model.make_move(seat, move)
+      if move is :come_or_leave { seats.swap_remove(player) }
+    } else if move is :come_or_leave
+        and join_both(edit town, edit tx, edit model, name) is some(seat) {
+      seats[player] = seat
+    }
 
-      while parade.stand_in() is some(more) { letters += more }
-      if parade.crew.is_empty() {
-        parade = Parade.new()
-        joins.swap_remove(float)
-      }
-    } else if step is :come_or_leave(name) {
-      edit parade = parades.get_or_insert(name.name, Parade.new())
-      if parade.crew.size == 5 and parade.whose_turn() is not none {
-        expect town.join(edit tx, name.name) fails :full_and_moving
-      } else if parade.crew.size == 5 {
-        expect town.join(edit tx, name.name) fails :float_is_full
-      } else if joins.get(name.name) == 20 {  // No time passes in this test.
-        expect town.join(edit tx, name.name) fails Busy {}
-      } else {
-        joins.increment(name.name)
-        seat = town.join(edit tx, name.name)
-        if parade.crew.is_empty() { starter = seat.drummer }
-        letters = parade.join(seat.drummer)
-        seats[player] = seat
-      }
+    for _, seat in seats {
+      expect town.outboxes.at(seat.drummer).text == (model.owed.get(seat.drummer) else "")
     }
 
     // Only the player who acted reads, so the others' letters pile up.
-    for letter in letters {
-      owed.get_or_insert(letter.to, "").add(narration.text(letter.notice, 3m))
-    }
-
-    if starter is some(drummer) { owed.get_or_insert(drummer, "").add(help.new_float) }
-    for _, seat in seats {
-      expect town.outboxes.at(seat.drummer).text == (owed.get(seat.drummer) else "")
-    }
-
     if seats.get(player) is some(seat) {
       expect town.take_outbox(seat.drummer)
-        == Outbox { text: owed.swap_remove(seat.drummer) else "" }
+        == Outbox { text: model.owed.swap_remove(seat.drummer) else "" }
     }
   }
 }
@@ -212,12 +229,10 @@ test "whoever joins a float that nobody is aboard is told that it's new, and nob
   }
 }
 
-type JoinAnswer = taken | refused(Refusal) | busy
-
 // The model keeps the time of every join that each float has taken.
 test "a float with room takes a join unless it took 20 in the last five seconds" {
   var town = empty_town(), tx = Tx.for_test(), rng = random.new(each(0..4))
-  var seats = List<Seat>(), taken = List<(Text, MonotonicTime)>(), answers = List<JoinAnswer>()
+  var seats = List<Seat>(), taken = List<(Text, MonotonicTime)>(), answers = List<Rebuff?>()
   for _ in 0..2000 {
     _ = tasks.sleep(if rng.below(200) == 0 { 4s } else { 25ms * rng.below(3) })
     float = Name.all[rng.below(2)].name
@@ -230,33 +245,29 @@ test "a float with room takes a join unless it took 20 in the last five seconds"
 
     now = Clock.monotonic()
     recent = taken.count(join => join.0 == float and now - join.1 < 5s)
-    expected: JoinAnswer = if aboard == 5 {
+    expected: Rebuff? = if aboard == 5 {
       :refused(:float_is_full)
     } else if recent == 20 {
       :busy
     } else {
-      :taken
+      none
     }
 
     for seat in seats { _ = town.take_outbox(seat.drummer) }
     before = copy town.floats.get(float)?.parade
 
-    var answer = JoinAnswer.taken
-    seats.push(town.join(edit tx, float)) catch e {
-      answer = match e {
-        Refusal(refusal) => :refused(refusal)
-        Busy(_) => :busy
-      }
-    }
-
-    expect answer == expected and town.outboxes.size() == seats.size
-    answers.push_unique(answer)
-    if answer is :taken {
+    (seated, rebuff) = town.try_join(edit tx, float)
+    expect rebuff == expected
+    answers.push_unique(rebuff)
+    if seated is some(seat) {
+      seats.push(seat)
       taken.push((float, now))
     } else {
       expect town.floats.get(float)?.parade == before
       expect not seats.any(seat => town.has_output(seat.drummer))
     }
+
+    expect town.outboxes.size() == seats.size
   }
 
   expect answers.size == 3
