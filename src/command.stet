@@ -32,22 +32,3 @@ pub fn parse(typed: Str) -> Command fails BadLine {
 fn topic_named(name: Str) -> Topic? {
   Topic.all.first_where(topic => words.topic_name(topic) == name)
 }
-
-expect parse(" Join  Night Heron ") == :join("night heron")
-expect parse("join 祭") == :join("祭")
-expect parse("join the night herons of eel market 2") == :join("the night herons of eel market 2")
-expect parse("join") == :join("")
-expect parse("GO") == :go
-expect parse("Look") == :ask(:look)
-expect parse(" CREW ") == :ask(:crew)
-expect parse("crew all") fails :unknown_syllable
-expect parse("book") == :ask(:book(none))
-expect parse(" BOOK\tTower ") == :ask(:book(Topic.tilt))
-expect parse("?") == :help
-expect parse(" \t") == :nothing
-expect parse("don ka") == :play(Phrase { strokes: [:don, :ka] })
-expect parse("go left") fails :unknown_syllable
-
-test "any line is read or refused" (line: Text) {
-  _ = parse(line) catch _ { :nothing }
-}

@@ -1,3 +1,33 @@
+test parse {
+  " Join  Night Heron "                   => :join("night heron")
+  "join 祭"                               => :join("祭")
+  "join the night herons of eel market 2" => :join("the night herons of eel market 2")
+  "join"                                  => :join("")
+  "GO"                                    => :go
+  "Look"                                  => :ask(:look)
+  " CREW "                                => :ask(:crew)
+  "book"                                  => :ask(:book(none))
+  "book slope"                            => :ask(:book(Topic.slope))
+  "book turn"                             => :ask(:book(Topic.turn))
+  "book tower"                            => :ask(:book(Topic.tilt))
+  " BOOK\tTower "                         => :ask(:book(Topic.tilt))
+  "book wind"                             => :ask(:book(Topic.wind))
+  "book crowd"                            => :ask(:book(Topic.crowd))
+  "?"                                     => :help
+  " \t"                                   => :nothing
+  "don ka"                                => :play(Phrase { strokes: [:don, :ka] })
+}
+
+expect parse("go left") fails :unknown_syllable
+expect parse("crew all") fails :unknown_syllable
+expect parse("book tilt") fails :unknown_topic
+expect parse("book left") fails :unknown_topic
+expect parse("book slope turn") fails :unknown_topic
+
+test "any line is read or refused" (line: Text) {
+  _ = parse(line) catch _ { :nothing }
+}
+
 type Word = night | heron | nightheron
 type Blank = Int where 0 <= it < 25
 
@@ -46,15 +76,3 @@ test "a name is taken unless it has a control character that isn't a blank" {
   line = "join {start}{Char(u8(code))}{end}"
   if is_refused { expect parse(line) fails :bad_name } else { expect parse(line) is :join(_) }
 }
-
-test parse {
-  "book slope" => :ask(:book(Topic.slope))
-  "book turn"  => :ask(:book(Topic.turn))
-  "book tower" => :ask(:book(Topic.tilt))
-  "book wind"  => :ask(:book(Topic.wind))
-  "book crowd" => :ask(:book(Topic.crowd))
-}
-
-expect parse("book tilt") fails :unknown_topic
-expect parse("book left") fails :unknown_topic
-expect parse("book slope turn") fails :unknown_topic

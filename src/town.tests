@@ -54,8 +54,9 @@ test "a drummer who never reads is cut off" {
   seat = town.join(edit tx, "heron")
   for _ in 0..1000 { town.answer(edit tx, seat, :look) }
   outbox = town.take_outbox(seat.drummer)
-  expect outbox.is_last and outbox.text.ends_with("You fell too far behind the parade.\n")
-  expect outbox.text.size <= max_outbox_size + 36
+  goodbye = "You fell too far behind the parade.\n"
+  expect outbox.is_last and outbox.text.ends_with(goodbye)
+  expect outbox.text.size <= max_outbox_size + goodbye.size  // Only the goodbye may go over.
   expect 63 << 10 < outbox.text.size < 65 << 10
 }
 
@@ -63,11 +64,14 @@ type Stranger = Int where 0 <= it < 4
 type Pause = Int where 0 <= it <= 300  // In milliseconds.
 type Regulars = Int where 1 <= it <= 4
 
+// The crew is told the next street's name at each visit, and some names are longer than others.
+type CornersTurned = Int where 0 <= it < 8
+
 // Each stranger in `pattern` joins, or leaves if they're aboard. It repeats for long enough to fill
 // an outbox.
 test "however others come and go, a drummer who reads 1 KB a second is never cut off" (
   regulars: Regulars,
-  corners: Player,
+  corners: CornersTurned,
   pattern: [(Stranger, Pause); 5],
 ) {
   var town = empty_town(), tx = Tx.for_test(), strangers = Map<Stranger, Seat>()
