@@ -1,14 +1,14 @@
 // Turns each notice into the lines that a drummer reads.
 import ./book_text
 import ./letter { Notice }
-import ./phrase { Phrase, Stroke, max_strokes }
+import ./phrase { Phrase, max_strokes }
 import ./picture
 import ./place { Place, min_crew }
 import ./recap
 import ./roll_call_text
 import ./route { Progress, all_lanterns, corners, legs }
 import ./stretch { Outcome, Part, Play, View, drum_push, is_upright }
-import ./words { lanterns, steps }
+import ./words { lanterns, steps, stroke_weights }
 
 pub fn text(notice: Notice, turn_length: Duration) -> Text {
   match notice {
@@ -81,10 +81,6 @@ fn your_turn(view: View, turn_length: Duration) -> Text {
 
   "> {call}\n  Play 1 to {max_strokes} syllables. They push {view.place.side.name}: {stroke_weights()}.\n"
     + "  A turn lasts {words.duration(turn_length)} at most.\n"
-}
-
-pub fn stroke_weights() -> Text {
-  Stroke.all.map(stroke => "{stroke.name}={stroke.weight}").join(" ")
 }
 
 const cheers: List<Text> = [

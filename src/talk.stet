@@ -6,8 +6,8 @@ import tasks
 import server/listener { Connection }
 import ./command { Command }
 import ./float { Busy }
-import ./help
 import ./line_reader { LineReader, Piece, max_line_size }
+import ./messages
 import ./parade { Refusal }
 import ./town { Seat, Shared }
 
@@ -28,10 +28,10 @@ fn leave(seat: Seat) {
 }
 
 pub fn handle_connection(edit connection: Connection) {
-  connection.send(help.welcome)
+  connection.send(messages.welcome)
 
   // send_goodbye can't tell a caller who gives way from one who has been quiet for an hour.
-  boarded = board(edit connection) catch :full { return connection.send(help.gave_way) }
+  boarded = board(edit connection) catch :full { return connection.send(messages.gave_way) }
   rider = boarded else return
   connection.evict_when_full = :never
   ride(edit connection, rider.seat)
@@ -45,17 +45,17 @@ fn board(edit connection: Connection) -> Rider? {
     connection.mark_idle()
     piece = read_piece(edit connection)
     typed = command.parse(reader.add(piece) else continue) catch problem {
-      connection.send(help.bad_line(problem, is_aboard: false))
+      connection.send(messages.bad_line(problem, is_aboard: false))
       continue
     }
 
     match typed {
-      :join("") | :go | :play(_) | :ask(_) => connection.send(help.how_to_join)
+      :join("") | :go | :play(_) | :ask(_) => connection.send(messages.how_to_join)
       :join(float) => {
         seat = shared_state.change(Shared, (town, tx) => town.join(edit tx, float)) catch e {
           match e {
-            Refusal(refusal) => connection.send(help.refused(refusal))
-            Busy(_) => connection.send(help.busy)
+            Refusal(refusal) => connection.send(messages.refused(refusal))
+            Busy(_) => connection.send(messages.busy)
           }
 
           continue
@@ -80,12 +80,12 @@ fn ride(edit connection: Connection, seat: Seat) {
     connection.mark_idle()
     piece = read_piece_or_wake(edit connection, seat) else continue
     typed = command.parse(reader.add(piece) else continue) catch problem {
-      connection.send(help.bad_line(problem, is_aboard: true))
+      connection.send(messages.bad_line(problem, is_aboard: true))
       continue
     }
 
     if typed is :quit { return }
-    connection.send(obey(typed, seat) catch e { help.refused(e) })
+    connection.send(obey(typed, seat) catch e { messages.refused(e) })
   }
 }
 
@@ -104,7 +104,7 @@ fn obey(typed: Command, seat: Seat) -> Text {
     :play(phrase) => shared_state.change(Shared, (town, tx) => town.play(edit tx, seat, phrase))
     :ask(question) =>
       shared_state.change(Shared, (town, tx) => town.answer(edit tx, seat, question))
-    :join(_) => return help.already_aboard
+    :join(_) => return messages.already_aboard
     :help => return rules()
     :quit | :nothing => {}
   }
@@ -113,7 +113,7 @@ fn obey(typed: Command, seat: Seat) -> Text {
 }
 
 fn rules() -> Text {
-  help.rules(shared_state.read(Shared, town => town.turn_length()))
+  messages.rules(shared_state.read(Shared, town => town.turn_length()))
 }
 
 // Waits for input, and takes what has arrived, up to and including the first LF.
@@ -145,9 +145,9 @@ fn read_piece_or_wake(edit connection: Connection, seat: Seat) -> Piece? {
 // The listener calls this whenever a connection ends, unless handle_connection returned normally.
 pub fn send_goodbye(socket: net.Conn, reason: listener.EndReason) {
   match reason {
-    :full => _ = Net.write(socket, "The town is full. Try again later.\n")
-    :draining => _ = Net.write(socket, "The festival is over for tonight.\n")
-    :idle => _ = Net.write(socket, "You've been quiet for an hour, and are helped down.\n")
+    :full => _ = Net.write(socket, messages.town_is_full)
+    :draining => _ = Net.write(socket, messages.festival_is_over)
+    :idle => _ = Net.write(socket, messages.quiet_for_an_hour)
     :too_long | :stopped(_) | :closed | :aborted => {}
   }
 }

@@ -3,8 +3,8 @@ import shared_state { SharedState, Table, Tx, Visitor }
 import tasks
 import ./command { Question }
 import ./float { Float }
-import ./help
 import ./letter { DrummerId, Letter }
+import ./messages
 import ./narration
 import ./parade { Parade }
 import ./phrase { Phrase }
@@ -49,7 +49,7 @@ pub fn Town.join(edit self, edit tx: Tx, float: Str) -> Seat {
   @next_id += 1
   @outboxes.put(drummer, Outbox {})
   @deliver(edit tx, letters)
-  if is_new { @post(edit tx, drummer, help.new_float) }
+  if is_new { @post(edit tx, drummer, messages.new_float) }
   Seat { float, drummer }
 }
 
@@ -118,9 +118,9 @@ pub fn keep_time() {
 fn Town.ring_alarm(edit self, edit tx: Tx) -> Bool {
   alarm = @clock.take_due(Clock.monotonic()) else return false
   match alarm {
-    :warning(drummer) => @post(edit tx, drummer, help.hurry)
+    :warning(drummer) => @post(edit tx, drummer, messages.hurry)
     :time_up(float, drummer) => {
-      @post(edit tx, drummer, help.out_of_time, is_last: true)
+      @post(edit tx, drummer, messages.out_of_time, is_last: true)
       @unseat(edit tx, Seat { float, drummer })
     }
   }
@@ -148,7 +148,7 @@ fn Town.post(edit self, edit tx: Tx, to: DrummerId, text: Str, is_last: Bool = f
   if outbox.is_last { return }
   is_full = outbox.text.size + text.size > max_outbox_size
   outbox.is_last = is_last or is_full
-  outbox.text.add(if is_full { "You fell too far behind the parade.\n" } else { text })
+  outbox.text.add(if is_full { messages.fell_behind } else { text })
   tx.wake_all(output_added_for(to))
 }
 

@@ -152,7 +152,7 @@ fn ModelTown.join(edit self, seat: Seat) {
   is_new = not @floats.has(seat.float)
   @floats.get_or_insert(seat.float, ModelFloat { parade: Parade.new() }).joins += 1
   @make_move(seat, :come_or_leave)
-  if is_new { @owe(seat.drummer, help.new_float) }
+  if is_new { @owe(seat.drummer, messages.new_float) }
 }
 
 fn ModelTown.make_move(edit self, seat: Seat, move: Move) {
@@ -320,7 +320,7 @@ test "a drummer who has run out of time can't act on their float, or on the next
   town.answer(edit tx, seats[late], :crew)
   town.answer(edit tx, seats[late], :book(none))
   outbox = town.take_outbox(seats[late].drummer)
-  expect outbox.is_last and outbox.text.ends_with(help.out_of_time)
+  expect outbox.is_last and outbox.text.ends_with(messages.out_of_time)
 
   town.leave(edit tx, seats[late])
   expect town.floats.get("heron")?.parade == before and not town.outboxes.has(seats[late].drummer)

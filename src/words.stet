@@ -1,4 +1,5 @@
 // How the game's facts are worded.
+import ./phrase { Stroke }
 import ./street { Clue, Slope, Topic, shove }
 
 // Words a lean or a push, as in "3 left".
@@ -74,6 +75,10 @@ pub fn clue_meaning(known: Clue) -> Text? {
 
 pub fn swings() -> Text {
   Slope.all.map(slope => "{slope.swing} if {slope.name}").join(", ")
+}
+
+pub fn stroke_weights() -> Text {
+  Stroke.all.map(stroke => "{stroke.name}={stroke.weight}").join(" ")
 }
 
 expect [-3, 0, 12].map(steps) == ["3 left", "0", "12 right"]

@@ -1,9 +1,11 @@
-// What the server says to one player alone: the rules, and why a line was refused.
+// All that the server says apart from a float's letters, which narration.stet puts into words.
+// Guidance comes first, then refusals, and then goodbyes.
 import ./bad_line { BadLine }
-import ./narration { stroke_weights }
 import ./parade { Refusal }
 import ./phrase { max_strokes }
 import ./words
+
+// Guidance tells a player what to do next.
 
 pub const how_to_join: Text =
   "> Type join and a name for your float, the same one as your friends.\n"
@@ -25,7 +27,7 @@ pub fn rules(turn_length: Duration) -> Text {
       tower  It already leans by up to 2.
       wind   With four drummers or more, it may push 2.
       crowd  With five drummers, it may shove 2.
-      drums  Every stroke pushes toward its drummer's side: {stroke_weights()}.
+      drums  Every stroke pushes toward its drummer's side: {words.stroke_weights()}.
     Each drummer is told one thing. In turn, play 1 to {max_strokes} syllables: don doko ka
     A turn lasts {words.duration(turn_length)} at most. Then an apprentice plays ka for you.
     The last drummer can only push one way, so leave them something to push back.
@@ -47,15 +49,13 @@ pub const new_float: Text = """
 
   """
 
-pub const gave_way: Text =
-  "The town filled up before you joined a float, so you make way. Try again later.\n"
-
 pub const hurry: Text = "> Only a quarter of your turn is left. Play, or an apprentice will.\n"
 
-pub const out_of_time: Text =
-  "Your time ran out, so an apprentice takes your sticks. You may connect again.\n"
+// A refusal says why a line did nothing. The connection stays open.
 
 pub const already_aboard: Text = "You're already on a float.\n"
+
+pub const busy: Text = "That float is busy. Try again in a few seconds.\n"
 
 pub fn bad_line(problem: BadLine, is_aboard: Bool) -> Text {
   match problem {
@@ -71,8 +71,6 @@ pub fn bad_line(problem: BadLine, is_aboard: Bool) -> Text {
   }
 }
 
-pub const busy: Text = "That float is busy. Try again in a few seconds.\n"
-
 pub table refused(refusal: Refusal) -> Str {
   :float_is_full   => "That float already has five drummers. Try another name.\n"
   :full_and_moving => "That float is full and moving. If you dropped off, join again after the corner.\n"
@@ -81,3 +79,19 @@ pub table refused(refusal: Refusal) -> Str {
   :not_moving      => "The float is resting, and so are the drums. Type go to start.\n"
   :out_of_turn     => "It isn't your turn. Nobody heard that.\n"
 }
+
+// A goodbye is the last thing that's sent on a connection.
+
+pub const town_is_full: Text = "The town is full. Try again later.\n"
+
+pub const gave_way: Text =
+  "The town filled up before you joined a float, so you make way. Try again later.\n"
+
+pub const out_of_time: Text =
+  "Your time ran out, so an apprentice takes your sticks. You may connect again.\n"
+
+pub const fell_behind: Text = "You fell too far behind the parade.\n"
+
+pub const quiet_for_an_hour: Text = "You've been quiet for an hour, and are helped down.\n"
+
+pub const festival_is_over: Text = "The festival is over for tonight.\n"
