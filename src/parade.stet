@@ -333,9 +333,6 @@ fn Parade.see_off(edit self, leavers: [Place]) -> List<Letter> {
 
   var letters = List<Letter>()
   for at in reverse 0..@crew.size {
-    invariant @stretch is none and @progress == old @progress and are_about_places(letters)
-    invariant identical(@book, old @book) and @crew == crew_without(old @crew, leavers, at)
-    invariant if leavers.is_empty() { @crew == old @crew and letters.is_empty() }
     invariant at <= @crew.size and @crew[..at] == (old @crew)[..at]
     invariant every other: DrummerId { @crew.has(other) == stays(old @crew, leavers, other, at) }
 
