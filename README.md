@@ -222,7 +222,7 @@ It's only tested that:
 - Who has which topic, which everyone sees, says nothing about the street.
 - No typed text reaches another player. A letter can't hold text, and a refused line reaches nobody.
 
-### A leaver or a staller can't spoil a stretch
+### A stretch reaches its corner, whoever leaves or stalls
 
 It's proved that:
 - A moving float keeps its street and every phrase until its corner, which is the only way for a stretch to end.
